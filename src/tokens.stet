@@ -1,0 +1,194 @@
+// Splits CSS into tokens, as CSS Syntax Level 3 does, and pairs its brackets. Whitespace and
+// comments aren't tokens here: each token just says whether whitespace came before it.
+
+import ./names
+
+pub const byte_order_mark = "\u{feff}"
+const digits = ascii_set("0123456789")
+
+pub type Kind =
+  | name
+  | function  // A name and its opening parenthesis.
+  | at_keyword
+  | hash
+  | string
+  | url                // All of a `url(…)` that has no quotes.
+  | number             // It includes any unit or percent sign.
+  | html_comment_mark  // `<!--` or `-->`
+  | broken             // A string, URL or comment that doesn't end as it should.
+  | mark(u8)
+
+// `closer` is the index of the token that closes this one, if it's a bracket that's ever closed.
+pub data Token { kind: Kind, start: Size, end: Size, follows_space: Bool, closer: Size? = none }
+
+// The tokens whose indexes are in `start..end`.
+pub data Run { start: Size, end: Size }
+
+pub data Tokens { css: Str, items: List<Token> }
+
+pub fn Tokens.new(css: Str) -> Tokens {
+  var items = List<Token>(), follows_space = false
+  var at = if css.starts_with(byte_order_mark) { byte_order_mark.size } else { 0 }
+  while at < css.size {
+    if names.whitespace.has(css[at]) {
+      at += 1
+      follows_space = true
+    } else if comment_end(css, at) is some(end) {
+      at = end
+    } else {
+      (kind, end) = scan_token(css, at)
+      items.push(Token { kind, start: at, end, follows_space })
+      at = end
+      follows_space = false
+    }
+  }
+
+  pair_brackets(edit items)
+  Tokens { css, items }
+}
+
+// Returns the kind of the token at `at`, or none if that isn't before `end`.
+pub fn Tokens.kind(self, at: Size, end: Size) -> Kind? {
+  if at < end { @items[at].kind } else { none }
+}
+
+// Returns the index that follows a token, and all that it encloses if it's a bracket.
+pub fn Tokens.after(self, at: Size) -> Size {
+  token = @items[at]
+  if token.closer is some(closer) { return closer + 1 }
+  if closing_kind(token.kind) is none { at + 1 } else { @items.size }
+}
+
+// Returns the index of the first of `marks` that's outside any brackets, or else the run's end.
+pub fn Tokens.find_mark(self, run: Run, marks: AsciiSet) -> Size {
+  var at = run.start
+  while at < run.end {
+    if @items[at].kind is :mark(mark) and marks.has(mark) { return at }
+    at = @after(at)
+  }
+
+  run.end
+}
+
+// Returns what the bracket at `at` encloses, or none if it's never closed.
+pub fn Tokens.inside(self, at: Size) -> Run? { Run { start: at + 1, end: try @items[at].closer } }
+
+pub fn Tokens.written(self, at: Size) -> Str { @css[@items[at].start..@items[at].end] }
+
+// Returns what a token stands for, without its escapes or the punctuation that marks its kind.
+pub fn Tokens.meaning(self, at: Size) -> Text {
+  written = @written(at)
+  names.unescape(match @items[at].kind {
+    :function => written[..written.size - 1]
+    :at_keyword | :hash => written[1..]
+    :string => written[1..written.size - 1]
+    :url => written[written.bytes.find_or_end('(') + 1..written.size - 1].trim()
+    :name | :number | :html_comment_mark | :broken | :mark(_) => written
+  })
+}
+
+table closing_kind(opener: Kind) -> Kind? {
+  :function or :mark('(') => :mark(')')
+  :mark('[')              => :mark(']')
+  :mark('{')              => :mark('}')
+  else                    => none
+}
+
+// As in a browser, a bracket can close only the innermost open one, and is otherwise a stray mark.
+fn pair_brackets(edit items: [Token]) {
+  var open = List<Size>()
+  for at in 0..items.size {
+    if closing_kind(items[at].kind) is not none {
+      open.push(at)
+    } else if open.last() is some(opener) and closing_kind(items[opener].kind) == items[at].kind {
+      items[opener].closer = at
+      _ = open.pop()
+    }
+  }
+}
+
+// Returns none unless a comment starts at `at`, and is closed.
+fn comment_end(css: [u8], at: Size) -> Size? {
+  body = try css[at..].strip_prefix("/*")
+  at + (try body.find_bytes("*/")) + "/**/".size
+}
+
+// Returns the kind of the token that starts at `at`, and where it ends.
+fn scan_token(css: Str, at: Size) -> (Kind, Size) {
+  rest = css.bytes[at..]
+  if rest.starts_with("/*") { return (:broken, css.size) }
+  if rest.starts_with("<!--") { return (:html_comment_mark, at + 4) }
+  if rest.starts_with("-->") { return (:html_comment_mark, at + 3) }
+  if number_end(css, at) is some(end) { return (:number, unit_end(css, end)) }
+  if names.starts_name(css, at) { return scan_word(css, at) }
+
+  match css[at] {
+    '"' | '\'' => scan_string(css, at)
+    '@' if names.starts_name(css, at + 1) => (:at_keyword, names.name_end(css, at + 1))
+    '#' if names.name_end(css, at + 1) > at + 1 => (:hash, names.name_end(css, at + 1))
+    else => (:mark(css[at]), at + 1)
+  }
+}
+
+fn has_digit_at(css: [u8], at: Size) -> Bool { at < css.size and css[at].is_digit() }
+
+fn sign_end(css: [u8], at: Size) -> Size {
+  if css.get(at) is some('+' | '-') { at + 1 } else { at }
+}
+
+fn number_end(css: [u8], start: Size) -> Size? {
+  first_digit = sign_end(css, start)
+  var at = css.skip(first_digit, digits)
+  if css.get(at) == '.' and has_digit_at(css, at + 1) { at = css.skip(at + 1, digits) }
+  if at == first_digit { return none }
+
+  exponent = sign_end(css, at + 1)
+  has_exponent = css.get(at) is some('e' | 'E') and has_digit_at(css, exponent)
+  if has_exponent { css.skip(exponent, digits) } else { at }
+}
+
+fn unit_end(css: Str, at: Size) -> Size {
+  if css.get(at) == '%' { return at + 1 }
+  if names.starts_name(css, at) { names.name_end(css, at) } else { at }
+}
+
+fn scan_word(css: Str, start: Size) -> (Kind, Size) {
+  end = names.name_end(css, start)
+  if css.get(end) != '(' { return (:name, end) }
+
+  argument = css.bytes.skip(end + 1, names.whitespace)
+  is_url = names.unescape(css[start..end]).lower_ascii() == "url"
+  if is_url and css.get(argument) is not some('"' | '\'') { return scan_url(css, argument) }
+  (:function, end + 1)
+}
+
+// A URL without quotes runs to the next `)`, even if it's broken. It can't hold a comment.
+fn scan_url(css: Str, start: Size) -> (Kind, Size) {
+  var at = start, kind = Kind.url
+  while at < css.size {
+    if css[at] == ')' { return (kind, at + 1) }
+
+    if names.starts_escape(css, at) {
+      at = names.escape_end(css, at)
+    } else if names.whitespace.has(css[at]) {
+      at = css.bytes.skip(at + 1, names.whitespace)
+      if css.get(at) != ')' { kind = :broken }
+    } else {
+      if css[at] is '"' | '\'' | '(' | '\\' | 1..=0x1f | 0x7f { kind = :broken }
+      at += 1
+    }
+  }
+
+  (:broken, css.size)
+}
+
+// A string that isn't closed stops at the end of its line.
+fn scan_string(css: Str, start: Size) -> (Kind, Size) {
+  var at = start + 1
+  while at < css.size and not names.newlines.has(css[at]) {
+    if css[at] == css[start] { return (:string, at + 1) }
+    at = if css[at] == '\\' and at + 1 < css.size { names.escape_end(css, at) } else { at + 1 }
+  }
+
+  (:broken, at)
+}

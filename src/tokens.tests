@@ -1,0 +1,59 @@
+// The tokens as they're written, with a bar between them.
+fn split(css: Str) -> Text {
+  tokens = Tokens(css)
+  List.filled_by(tokens.items.size, at => "{tokens.written(at)}").join("|")
+}
+
+test split {
+  ".a>b:not(#c)"         => ".|a|>|b|:|not(|#c|)"
+  "a/* .b */c/**/"       => "a|c"
+  "/*/ a */b"            => "b"
+  "1.5em .5 a.5b 1.a"    => "1.5em|.5|a|.5b|1|.|a"
+  "+1e-3px 1e+ 50% 2n-1" => "+1e-3px|1e|+|50%|2n-1"
+  `'a\'b' "/*" c`        => `'a\'b'|"/*"|c`
+  "'a\\\r\nb' c"         => "'a\\\r\nb'|c"
+  "'a\nb"                => "'a|b"
+  `URL( a/*;\).png ) b`  => `URL( a/*;\).png )|b`
+  `\75rl(a.b) c`         => `\75rl(a.b)|c`
+  "url( 'a)' )"          => "url(|'a)'|)"
+  "<!--a -->"            => "<!--|a|-->"
+  "\u{feff}é.b"          => "é|.|b"
+}
+
+fn first_token(css: Str) -> (Kind, Text) {
+  tokens = Tokens(css)
+  (tokens.items[0].kind, tokens.meaning(0))
+}
+
+test first_token {
+  `\61 b`        => (:name, "ab")
+  "is("          => (:function, "is")
+  `@\6d edia`    => (:at_keyword, "media")
+  "@ media"      => (:mark('@'), "@")
+  "#00f"         => (:hash, "00f")
+  "# a"          => (:mark('#'), "#")
+  `"a\"b"`       => (:string, `a"b`)
+  "url( a.png )" => (:url, "a.png")
+  "url(a b) c"   => (:broken, "url(a b)")
+  "url(a'b) c"   => (:broken, "url(a'b)")
+  "url(a"        => (:broken, "url(a")
+  "'a"           => (:broken, "'a")
+  "/* a"         => (:broken, "/* a")
+}
+
+fn semicolon_index(css: Str) -> Size {
+  tokens = Tokens(css)
+  tokens.find_mark(Run { start: 0, end: tokens.items.size }, ";")
+}
+
+test semicolon_index {
+  "a ; b"            => 1
+  "f( ; ) [ ; ] ; b" => 6
+  "( ] ; ) ; b"      => 4
+  "( [ ) ; b"        => 5
+  ") ; b"            => 1
+}
+
+test "a comment isn't whitespace" {
+  expect Tokens("a/**/b /**/c").items.map(token => token.follows_space) == [false, false, true]
+}
