@@ -1,0 +1,39 @@
+// Gives values and conditions one spelling, so that they can be compared as text. It evens out only
+// what never has a meaning, so `red` and `#f00` stay different.
+
+import ./names
+import ./tokens { Run, Tokens }
+
+// Names keep their case, since it matters in some, such as an animation's or a container's.
+pub fn canonical(tokens: Tokens, run: Run) -> Text { words(tokens, run).join(" ") }
+
+// The same, for a place where all of CSS's own names ignore case, such as a media query.
+pub fn canonical_ignoring_case(tokens: Tokens, run: Run) -> Text {
+  words(tokens, run).map(word => names.fold_case(word)).join(" ")
+}
+
+// Puts a string, or a name that stands for one, in quotes.
+pub fn quoted(tokens: Tokens, at: Size) -> Text { "'{names.escape(tokens.meaning(at))}'" }
+
+fn words(tokens: Tokens, run: Run) -> List<Text> {
+  List.filled_by(run.end - run.start, index => word(tokens, run.start + index, run.end))
+}
+
+fn word(tokens: Tokens, at: Size, end: Size) -> Text {
+  meaning = tokens.meaning(at)
+  match tokens.items[at].kind {
+    :name => names.escape(meaning)
+    :function => "{names.escape(names.fold_case(meaning))}("
+    :hash if meaning.parse_digits(16) is not none => "#{meaning.lower_ascii()}"
+    :string => quoted(tokens, at)
+    :url => "url( {quoted(tokens, at)} )"
+    :number => meaning.lower_ascii()
+    // `calc(1px + 2px)` is a sum, but `calc(1px+ 2px)` is a mistake.
+    :mark('+' | '-') if is_between_spaces(tokens, at, end) => " {meaning} "
+    :hash | :at_keyword | :html_comment_mark | :broken | :mark(_) => tokens.written(at)
+  }
+}
+
+fn is_between_spaces(tokens: Tokens, at: Size, end: Size) -> Bool {
+  tokens.items[at].follows_space and at + 1 < end and tokens.items[at + 1].follows_space
+}

@@ -1,0 +1,30 @@
+fn whole(tokens: Tokens) -> Run { Run { start: 0, end: tokens.items.size } }
+
+fn are_alike(first: Str, second: Str) -> Bool {
+  (a, b) = (Tokens(first), Tokens(second))
+  canonical(a, whole(a)) == canonical(b, whole(b))
+}
+
+test are_alike {
+  "rgb(0,0,0)", "RGB( 0, /* green */ 0, 0 )" => true
+  "1PX solid #FFF", "1px\n  solid #fff"      => true
+  `"a"`, `'\61'`                             => true
+  "url(a.png)", `url( "a.png" )`             => true
+  `r\65 d`, "red"                            => true
+  "url(a.png)", "url(A.png)"                 => false
+  "Spin", "spin"                             => false
+  "var(--A)", "var(--a)"                     => false
+  "--F(1)", "--f(1)"                         => false
+  "element(#Logo)", "element(#logo)"         => false
+  "'a  b'", "'a b'"                          => false
+  "'a'", "a"                                 => false
+  `a\ b`, "a b"                              => false
+  `"a' 'b"`, "'a' 'b'"                       => false
+  "1/**/px", "1px"                           => false
+  "calc(1px + 2px)", "calc(1px+ 2px)"        => false
+}
+
+test "a media query ignores case, except in custom names" {
+  tokens = Tokens("SCREEN and (--Wide)")
+  expect canonical_ignoring_case(tokens, whole(tokens)) == "screen and ( --Wide )"
+}
