@@ -87,6 +87,11 @@ pub fn Tokens.meaning(self, at: Size) -> Text {
   })
 }
 
+// Whether the token at `at` is one of CSS's own words, in any case.
+pub fn Tokens.is_word(self, at: Size, word: Str) -> Bool {
+  @items[at].kind == :name and @meaning(at).bytes.equals_no_case_ascii(word)
+}
+
 table closing_kind(opener: Kind) -> Kind? {
   :function or :mark('(') => :mark(')')
   :mark('[')              => :mark(']')

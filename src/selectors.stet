@@ -1,0 +1,259 @@
+// Parses selector lists. It checks their grammar, but accepts a pseudo-class of any name.
+
+import ./names
+import ./spelling
+import ./tokens { Kind, Run, Tokens }
+
+pub type Simple =
+  | class(Text)
+  | parent  // `&`
+  | with_list(name: Text, list: Size)  // Such as `:not(…)`. It has an index in Selectors.lists.
+  | other(Text)  // In a spelling that's the same for all the ways to write it.
+
+// A pseudo-element counts as a combinator, since what follows it describes another element.
+pub type Combinator =
+  | descendant
+  | child
+  | next_sibling
+  | later_sibling
+  | column
+  | deep
+  | pseudo_element
+
+// The first Compound of a selector has `descendant`, unless it's written with another. A `*` adds
+// nothing to `simples`.
+pub data Compound { combinator: Combinator, simples: List<Simple> }
+
+pub data Selector { run: Run, compounds: List<Compound> }
+
+// The first list is the outermost. Each other is an argument in one that comes before it, so that
+// no depth of nesting needs recursion.
+pub data Selectors { lists: List<List<Selector>> }
+
+pub data Invalid {}
+
+// A relative selector may begin with a combinator, as it does in a nested rule.
+pub fn parse(tokens: Tokens, run: Run, is_relative: Bool) -> Selectors {
+  var parser = Parser { tokens, pending: [PendingList { run, is_relative }] }
+  var lists = List<List<Selector>>()
+  while lists.size < parser.pending.size { lists.push(parser.list(parser.pending[lists.size])) }
+  Selectors { lists }
+}
+
+// Returns the index of each token that's a class's name, in selectors that `parse` accepts.
+pub fn class_names(tokens: Tokens, run: Run) -> List<Size> {
+  var found = List<Size>(), at = run.start
+  while at < run.end {
+    kind = tokens.items[at].kind
+    if kind == :mark('.') and tokens.kind(at + 1, run.end) == :name { found.push(at + 1) }
+    is_opaque = kind == :function and not argument_of(tokens, at).has_selectors
+    at = if is_opaque { tokens.after(at) } else { at + 1 }
+  }
+
+  found
+}
+
+// What a pseudo-class or a pseudo-element has in its parentheses.
+table Argument       | has_selectors: Bool {
+  selectors          | true
+  relative_selectors | true
+  position           | true   // `2n+1`, and perhaps `of` and selectors.
+  transition         | false  // Here `.card` is a view-transition-class, and not an element's.
+  unknown            | false
+}
+
+fn argument_of(tokens: Tokens, function: Size) -> Argument {
+  name = tokens.meaning(function).lower_ascii()
+  match names.without_vendor(name) {
+    "is" | "where" | "not" | "matches" | "any" | "current" | "past" | "future" => :selectors
+    "host" | "host-context" | "slotted" | "cue" | "cue-region" | "global" | "local" => :selectors
+    "has" | "deep" | "v-deep" => :relative_selectors
+    else => {
+      if name.starts_with("nth-") { return :position }
+      if name.starts_with("view-transition-") { :transition } else { :unknown }
+    }
+  }
+}
+
+data PendingList { run: Run, is_relative: Bool }
+
+// `at..end` are the tokens that are left of the selector that's being read.
+type Parser { tokens: read Tokens, pending: List<PendingList>, at: Size = 0, end: Size = 0 }
+
+fn Parser.list(edit self, list: PendingList) -> List<Selector> {
+  var selectors = List<Selector>(), start = list.run.start
+  while start <= list.run.end {
+    end = @tokens.find_mark(Run { start, end: list.run.end }, ",")
+    selectors.push(@selector(Run { start, end }, list.is_relative))
+    start = end + 1
+  }
+
+  selectors
+}
+
+fn Parser.selector(edit self, run: Run, is_relative: Bool) -> Selector {
+  (@at, @end) = (run.start, run.end)
+  first = if is_relative { @combinator() } else { Combinator.descendant }
+  var compounds = @compounds(first)
+  while @at < @end {
+    combinator = @combinator()
+    if combinator == :descendant and @adjacent(0) is not none { fail Invalid {} }
+    compounds.append(@compounds(combinator))
+  }
+
+  Selector { run, compounds }
+}
+
+fn Parser.combinator(edit self) -> Combinator {
+  if @eat([">", ">", ">"]) or @eat(["/", "deep", "/"]) { return :deep }
+  if @eat([">"]) { return :child }
+  if @eat(["+"]) { return :next_sibling }
+  if @eat(["~"]) { return :later_sibling }
+  if @eat(["|", "|"]) { :column } else { :descendant }
+}
+
+// Reads up to the next combinator. That's one Compound, and one more for each pseudo-element.
+fn Parser.compounds(edit self, combinator: Combinator) -> List<Compound> {
+  start = @at
+  var done = List<Compound>(), current = Compound { combinator, simples: [] }
+  if @qualified_name() is some(element) and element != "*" { current.simples.push(:other(element)) }
+
+  while @at == start or @adjacent(0) is not (none | some(:mark('>' | '+' | '~' | '|' | '/'))) {
+    if @eat([":", ":"]) or (@is_at_legacy_pseudo_element() and @eat([":"])) {
+      done.push(current)
+      current = Compound { combinator: :pseudo_element, simples: [@pseudo()] }
+    } else {
+      current.simples.push(@simple())
+    }
+  }
+
+  done.push(current)
+  done
+}
+
+// These four may be written with one colon.
+fn Parser.is_at_legacy_pseudo_element(self) -> Bool {
+  @peek() == :mark(':')
+    and @adjacent(1) == :name
+    and @tokens.meaning(@at + 1).lower_ascii() is "before" | "after" | "first-line" | "first-letter"
+}
+
+fn Parser.simple(edit self) -> Simple {
+  kind = @peek() else fail Invalid {}
+  at = @advance()
+  match kind {
+    :mark('.') if @adjacent(0) == :name => :class(@name())
+    :mark('&') => :parent
+    :mark(':') => @pseudo()
+    :mark('[') => :other(attribute(@tokens, @tokens.inside(at) else fail Invalid {}))
+    :hash if names.starts_name(@tokens.written(at), 1) => :other("#{@tokens.meaning(at)}")
+    else => fail Invalid {}
+  }
+}
+
+// Reads what follows the colons of a pseudo-class or a pseudo-element.
+fn Parser.pseudo(edit self) -> Simple {
+  kind = @adjacent(0)
+  if kind is not some(:name | :function) { fail Invalid {} }
+
+  at = @advance()
+  name = ":" + names.escape(names.fold_case(@tokens.meaning(at)))
+  if kind == :name { return :other(name) }
+
+  inside = @tokens.inside(at) else fail Invalid {}
+  match argument_of(@tokens, at) {
+    :selectors => @with_list(name, inside, is_relative: false)
+    :relative_selectors => @with_list(name, inside, is_relative: true)
+    :position => @position(name, inside)
+    :transition => :other("{name}({spelling.canonical(@tokens, inside)})")
+    :unknown => :other("{name}({classless(@tokens, inside)})")
+  }
+}
+
+fn Parser.with_list(edit self, name: Str, run: Run, is_relative: Bool) -> Simple {
+  if run.start == run.end { return :other("{name}()") }
+
+  @pending.push(PendingList { run, is_relative })
+  :with_list(name, @pending.size - 1)
+}
+
+fn Parser.position(edit self, name: Str, inside: Run) -> Simple {
+  var of = inside.start
+  while of < inside.end and not @tokens.is_word(of, "of") { of += 1 }
+
+  formula = classless(@tokens, Run { start: inside.start, end: of }).lower_ascii().replace(" ", "")
+  with_formula = "{name}({formula.replace("odd", "2n+1").replace("even", "2n")})"
+  if of == inside.end { return :other(with_formula) }
+  @with_list(with_formula, Run { start: of + 1, end: inside.end }, is_relative: false)
+}
+
+// Spells an argument that isn't known to hold selectors. If it has a dot, then either renaming what
+// follows or leaving it would be a guess, so this fails.
+fn classless(tokens: Tokens, run: Run) -> Text {
+  if tokens.items[run.start..run.end].any(token => token.kind is :mark('.') | :broken) {
+    fail Invalid {}
+  }
+
+  spelling.canonical(tokens, run)
+}
+
+// Spells what's between the brackets of `[href]` or `[type="a" i]`.
+fn attribute(tokens: Tokens, inside: Run) -> Text {
+  var parser = Parser { tokens, pending: [], at: inside.start, end: inside.end }
+  name = parser.qualified_name() else fail Invalid {}
+  if parser.peek() is none { return "[{name}]" }
+
+  comparison = tokens.written(parser.at)
+  is_partial = comparison is "~" | "|" | "^" | "$" | "*" and parser.eat([comparison, "="])
+  if not is_partial and not parser.eat(["="]) { fail Invalid {} }
+  if parser.peek() is not some(:name | :string) { fail Invalid {} }
+
+  value = spelling.quoted(tokens, parser.advance())
+  flag = if parser.peek() == :name { parser.name().lower_ascii() } else { "" }
+  if flag is not "" | "i" | "s" or parser.peek() is not none { fail Invalid {} }
+  "[{name}{comparison}{value}{flag}]"
+}
+
+// Reads an element's or an attribute's name, with any namespace, as in `a`, `*`, `svg|a` or `|a`.
+fn Parser.qualified_name(edit self) -> Text? {
+  var namespace = ""
+  if is_name_or_star(@peek()) and @adjacent(1) == :mark('|') and is_name_or_star(@adjacent(2)) {
+    namespace = @name_or_star()
+  }
+
+  if is_name_or_star(@adjacent(1)) and @eat(["|"]) { namespace.add("|") }
+  if is_name_or_star(@peek()) { namespace + @name_or_star().lower_ascii() } else { none }
+}
+
+fn is_name_or_star(kind: Kind?) -> Bool { kind is some(:name | :mark('*')) }
+
+fn Parser.name_or_star(edit self) -> Text {
+  if @eat(["*"]) { "*" } else { names.escape(@name()) }
+}
+
+fn Parser.name(edit self) -> Text {
+  at = @advance()
+  @tokens.meaning(at)
+}
+
+fn Parser.peek(self) -> Kind? { @tokens.kind(@at, @end) }
+
+// Returns the kind of the token that's `ahead` of the next, unless whitespace comes before it.
+fn Parser.adjacent(self, ahead: Size) -> Kind? {
+  kind = try @tokens.kind(@at + ahead, @end)
+  if @tokens.items[@at + ahead].follows_space { none } else { kind }
+}
+
+// Passes the next token, with all that it encloses, and returns its index.
+fn Parser.advance(edit self) -> Size { replace(edit @at, @tokens.after(@at)) }
+
+// Passes the given tokens, if they come next with no whitespace between them.
+fn Parser.eat(edit self, expected: [Str]) -> Bool {
+  for ahead, written in expected {
+    kind = if ahead == 0 { @peek() } else { @adjacent(ahead) }
+    if kind is none or @tokens.written(@at + ahead) != written { return false }
+  }
+
+  @at += expected.size
+  true
+}

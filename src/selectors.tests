@@ -1,0 +1,44 @@
+// The classes in a selector list, with spaces between them, or none if it's invalid.
+fn classes(css: Str) -> Text? {
+  tokens = Tokens(css)
+  run = Run { start: 0, end: tokens.items.size }
+  _ = parse(tokens, run, is_relative: false) catch _ { return none }
+  class_names(tokens, run).map(at => tokens.meaning(at)).join(" ")
+}
+
+test classes {
+  "a.b.c > .d + .e ~ .f || .g .h, .i"              => some("b c d e f g h i")
+  ".a>>>.b /deep/ .c"                              => some("a b c")
+  `.sm\:a .\62 .c`                                 => some("sm:a b c")
+  "./**/a/* .b */.c"                               => some("a c")
+  `#a\.b, a\.b, [class~=".a"], [ a |= b I ], [*|a], svg|a, *|*, |a` => some("")
+  ":not(.a, :IS(.b)):has(> .c):where():-webkit-any(.d)" => some("a b c d")
+  ":nth-child(2n + 1 of .a, .b):nth-of-type(odd)"  => some("a b")
+  ":host(.a) ::slotted(.b):before:hover"           => some("a b")
+  ".a::view-transition-old(*.b):lang(en)::part(c)" => some("a")
+  "&.a, .b &"                                      => some("a b")
+}
+
+test "selectors that break the grammar are invalid" {
+  expect classes(each("", ".a,", ",.a", ".a,,.b", "> .a", ".a >", ".a > > .b", ".a | b")) is none
+  expect classes(each(".", ". a", "..a", ".1a", "#1", ".a*", "&-b", ".a/**/b", ".a(b)")) is none
+  expect classes(each(":", "a: b", ":::a", ": :a", ":is(.a", ":is(> .a)", ":not(.a,)")) is none
+  expect classes(each("[]", "[a", "[a=]", "[a=1]", "[a~ =b]", "[a=b c]", "[a=b.c]", "[a b]"))
+    is none
+  expect classes(each(".a;", ".a|b", ".a)", "'a'", ".a @b", ":nth-child(2 of ..a)")) is none
+}
+
+test "a dot in an argument that may not be a selector is invalid" {
+  expect classes(each(":unheard-of(.a)", ":lang(:is(.a))", ":nth-child(.a)")) is none
+}
+
+test "a pseudo-element begins a compound, and an argument is a list of its own" {
+  tokens = Tokens("> A:not(.b):before")
+  lists = parse(tokens, Run { start: 0, end: tokens.items.size }, is_relative: true).lists
+  expect lists[0][0].compounds == [
+    Compound { combinator: :child, simples: [:other("a"), :with_list(":not", 1)] },
+    Compound { combinator: :pseudo_element, simples: [:other(":before")] },
+  ]
+
+  expect lists[1][0].compounds == [Compound { combinator: :descendant, simples: [:class("b")] }]
+}
