@@ -75,6 +75,11 @@ pub fn Tokens.inside(self, at: Size) -> Run? { Run { start: at + 1, end: try @it
 
 pub fn Tokens.written(self, at: Size) -> Str { @css[@items[at].start..@items[at].end] }
 
+// Returns the text from a run's first token to its last.
+pub fn Tokens.text_of(self, run: Run) -> Str {
+  if run.start == run.end { "" } else { @css[@items[run.start].start..@items[run.end - 1].end] }
+}
+
 // Returns what a token stands for, without its escapes or the punctuation that marks its kind.
 pub fn Tokens.meaning(self, at: Size) -> Text {
   written = @written(at)

@@ -1,0 +1,98 @@
+// Parses what comes before a rule's block: its selectors, or an at-keyword and what follows that.
+
+import ./names
+import ./selectors { Selectors }
+import ./spelling
+import ./tokens { Run, Tokens }
+
+// Why a part of a stylesheet couldn't be parsed.
+pub type Reason =
+  // The rule's selectors break the grammar, or have a dot in an unknown pseudo-class's argument.
+  | invalid_selector
+  // It's not a property and a value, or it's where no declaration can be.
+  | invalid_declaration
+  // The at-rule is a known one, but doesn't have that one's form.
+  | invalid_at_rule
+  // There's no telling which parts of this at-rule are selectors.
+  | unknown_at_rule
+  // The text ends before the rule does, as when a bracket or a comment is never closed.
+  | unfinished
+
+pub type Prelude =
+  | style(Selectors)
+  | condition(Text)    // Such as a media query, in its canonical spelling.
+  | layer(List<Text>)  // The parts of a name such as `theme.buttons`.
+  | anonymous_layer
+  | scope(root: Selectors?, limit: Selectors?)
+
+type AtRule = query | container | layer | scope | statement | block_without_selectors
+
+table at_rule_named(name: Str) -> AtRule? {
+  "media" or "supports" or "document" or "starting-style" => :query
+  "container" => :container
+  "layer"     => :layer
+  "scope"     => :scope
+  "charset" or "import" or "namespace" or "custom-media" => :statement
+  "keyframes" or "font-face" or "page" or "property" or "viewport" => :block_without_selectors
+  "counter-style" or "font-feature-values" or "font-palette-values" => :block_without_selectors
+  "color-profile" or "position-try" or "view-transition" or "function" => :block_without_selectors
+  else        => none
+}
+
+pub fn selector_list(tokens: Tokens, run: Run, is_relative: Bool) -> Selectors {
+  selectors.parse(tokens, run, is_relative) catch _ { fail Reason.invalid_selector }
+}
+
+// `run` begins with the at-keyword. Returns none for an at-rule that can't hold selectors.
+pub fn at_rule(tokens: Tokens, run: Run, has_block: Bool) -> Prelude? {
+  name = tokens.meaning(run.start).lower_ascii()
+  kind = at_rule_named(names.without_vendor(name)) else fail Reason.unknown_at_rule
+
+  // This catches an `@import` that lacks its semicolon, and so swallows the next rule.
+  if kind != :layer and has_block == (kind == :statement) { fail Reason.invalid_at_rule }
+  if not has_block { return none }
+
+  rest = Run { start: run.start + 1, end: run.end }
+  match kind {
+    :query => :condition("{name} {spelling.canonical_ignoring_case(tokens, rest)}")
+    :container => :condition("{name} {spelling.canonical(tokens, rest)}")
+    :layer => layer(tokens, rest)
+    :scope => scope(tokens, rest)
+    :statement | :block_without_selectors => none
+  }
+}
+
+fn layer(tokens: Tokens, run: Run) -> Prelude {
+  if run.start == run.end { return :anonymous_layer }
+
+  var parts = List<Text>(), at = run.start
+  while tokens.kind(at, run.end) == :name {
+    parts.push(tokens.meaning(at))
+    if at + 1 == run.end { return :layer(parts) }
+    if tokens.kind(at + 1, run.end) != :mark('.') { break }
+    at += 2
+  }
+
+  fail Reason.invalid_at_rule
+}
+
+// Parses `(root) to (limit)`, where either half may be left out.
+fn scope(tokens: Tokens, run: Run) -> Prelude {
+  var root: Selectors? = none, limit: Selectors? = none, at = run.start
+  if tokens.kind(at, run.end) == :mark('(') {
+    root = scope_boundary(tokens, at)
+    at = tokens.after(at)
+  }
+
+  if tokens.kind(at + 1, run.end) == :mark('(') and tokens.is_word(at, "to") {
+    limit = scope_boundary(tokens, at + 1)
+    at = tokens.after(at + 1)
+  }
+
+  if at != run.end { fail Reason.invalid_at_rule }
+  :scope(root, limit)
+}
+
+fn scope_boundary(tokens: Tokens, opener: Size) -> Selectors {
+  selector_list(tokens, tokens.inside(opener) else fail Reason.unfinished, is_relative: true)
+}

@@ -1,0 +1,140 @@
+// Parses a stylesheet into rules and declarations. After something that it can't parse, it goes on
+// from where CSS Syntax Level 3 says that a browser does.
+
+import ./names
+import ./preludes { Prelude, Reason }
+import ./selectors
+import ./tokens { Run, Tokens }
+
+// `value` leaves out any `!important`.
+pub data Declaration { run: Run, property: Text, value: Run, is_important: Bool }
+
+// `parent` is the index of the enclosing rule, and `run` has the prelude's tokens.
+pub data Rule { parent: Size?, prelude: Prelude, run: Run, declarations: List<Declaration> = [] }
+
+pub data Skipped { run: Run, reason: Reason }
+
+// Each list is in the order of the text. `classes` has the index of each token that names a class.
+pub data Stylesheet {
+  rules: List<Rule> = [],
+  classes: List<Size> = [],
+  skipped: List<Skipped> = [],
+}
+
+// The inside of a rule, or the top level if `rule` is none. A block that `has_subject` is in a
+// style rule or a scope, so it may have declarations and relative selectors.
+data Block { rule: Size?, end: Size, has_subject: Bool }
+
+type Item = rule(Prelude, body: Run) | declaration(Declaration) | without_selectors
+
+pub fn parse(tokens: Tokens) -> Stylesheet {
+  var sheet = Stylesheet {}, at = 0
+  var blocks: List<Block> = [Block { rule: none, end: tokens.items.size, has_subject: false }]
+  while at < tokens.items.size and blocks.last() is some(block) {
+    if at >= block.end or is_filler(tokens, at, block) {
+      if at >= block.end { _ = blocks.pop() }
+      at += 1
+      continue
+    }
+
+    head = Run { start: at, end: head_end(tokens, at, block) }
+    whole = Run {
+      start: at,
+      end: if head.end < block.end { tokens.after(head.end) } else { head.end },
+    }
+
+    at = whole.end
+    item = parse_item(tokens, head, block) catch reason {
+      sheet.skipped.push(Skipped { run: whole, reason })
+      continue
+    }
+
+    match take item {
+      :rule(prelude, body) => {
+        has_selectors = prelude is :style(_) | :scope(_, _)
+        if has_selectors { sheet.classes.append(selectors.class_names(tokens, head)) }
+        sheet.rules.push(Rule { parent: block.rule, prelude, run: head })
+        has_subject = has_selectors or block.has_subject
+        blocks.push(Block { rule: sheet.rules.size - 1, end: body.end, has_subject })
+        at = body.start
+      }
+      :declaration(declaration) => {
+        rule = block.rule else panic("only a rule's block has a subject")
+        sheet.rules[rule].declarations.push(declaration)
+      }
+      :without_selectors => {}
+    }
+  }
+
+  sheet
+}
+
+fn is_filler(tokens: Tokens, at: Size, block: Block) -> Bool {
+  tokens.items[at].kind == if block.rule is none { :html_comment_mark } else { :mark(';') }
+}
+
+const semicolon_or_block = ascii_set(";\{")
+
+// An item's head is all that comes before its block or its semicolon.
+fn head_end(tokens: Tokens, start: Size, block: Block) -> Size {
+  rest = Run { start, end: block.end }
+  if block.rule is none and tokens.items[start].kind != :at_keyword {
+    return tokens.find_mark(rest, "\{")
+  }
+
+  // Only a custom property's value can hold a block. So `a:hover { … }` is a rule.
+  is_custom = starts_declaration(tokens, rest) and is_custom_property(tokens.meaning(start))
+  tokens.find_mark(rest, if is_custom { ";" } else { semicolon_or_block })
+}
+
+fn parse_item(tokens: Tokens, head: Run, block: Block) -> Item {
+  ending = tokens.kind(head.end, block.end)
+  if ending is none and block.rule is none { fail Reason.unfinished }
+
+  var body: Run? = none
+  if ending == :mark('{') { body = tokens.inside(head.end) else fail Reason.unfinished }
+  if tokens.items[head.start].kind == :at_keyword { return parse_at_rule(tokens, head, body) }
+
+  if body is some(inside) {
+    return :rule(:style(preludes.selector_list(tokens, head, block.has_subject)), inside)
+  }
+
+  if not block.has_subject { fail Reason.invalid_declaration }
+  :declaration(parse_declaration(tokens, head) else fail Reason.invalid_declaration)
+}
+
+// A broken string or URL may have swallowed other rules, so it's reported wherever it is.
+fn parse_at_rule(tokens: Tokens, head: Run, body: Run?) -> Item {
+  prelude = preludes.at_rule(tokens, head, has_block: body is not none)
+  if has_broken_token(tokens, head) { fail Reason.invalid_at_rule }
+
+  inside = body else return :without_selectors
+  if take prelude is some(parsed) { return :rule(parsed, inside) }
+  if has_broken_token(tokens, inside) { fail Reason.invalid_at_rule }
+  :without_selectors
+}
+
+const stray_marks = ascii_set("!)]")
+
+fn parse_declaration(tokens: Tokens, run: Run) -> Declaration? {
+  if not starts_declaration(tokens, run) or has_broken_token(tokens, run) { return none }
+
+  property = names.fold_case(tokens.meaning(run.start))
+  is_important =
+    tokens.items[run.end - 2].kind == :mark('!') and tokens.is_word(run.end - 1, "important")
+
+  value = Run { start: run.start + 2, end: if is_important { run.end - 2 } else { run.end } }
+  if value.start == value.end and not is_custom_property(property) { return none }
+  if tokens.find_mark(value, stray_marks) < value.end { return none }
+  Declaration { run, property, value, is_important }
+}
+
+fn starts_declaration(tokens: Tokens, run: Run) -> Bool {
+  tokens.kind(run.start, run.end) == :name and tokens.kind(run.start + 1, run.end) == :mark(':')
+}
+
+pub fn is_custom_property(property: Str) -> Bool { property.starts_with("--") }
+
+fn has_broken_token(tokens: Tokens, run: Run) -> Bool {
+  tokens.items[run.start..run.end].any(token => token.kind == :broken)
+}
