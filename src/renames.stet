@@ -1,0 +1,62 @@
+// The renaming table.
+
+import ./names
+
+// One row of the table. Names are written as in HTML's `class` attribute, with no dot or escapes.
+pub data Rename { old_name: Text, new_name: Text }
+
+pub type Flaw =
+  // A name is empty, or has whitespace or a NUL, so no element could have it as a class.
+  | not_a_class_name
+  // A name is written as a selector. Taken as it is, it would silently match nothing.
+  | leading_dot
+  // An earlier row gives the same old name another new name.
+  | contradiction
+
+// Why a table was refused. `row` is the index of the first bad row.
+pub data BadRename { row: Size, flaw: Flaw }
+
+BadRename is Shown {
+  fn text(self) -> Text {
+    problem = match @flaw {
+      :not_a_class_name => "a class name can't be empty, or have whitespace or a NUL"
+      :leading_dot => "write a class name without its dot"
+      :contradiction => "an earlier row gives this class another name"
+    }
+
+    "row {@row + 1} of the renaming table: {problem}"
+  }
+}
+
+pub type Table { new_names: Map<Text, Text> }
+
+pub fn Table.new(rows: [Rename]) -> Table {
+  var new_names = Map<Text, Text>()
+  for row, rename in rows {
+    if (flaw_in(rename.old_name) else flaw_in(rename.new_name)) is some(flaw) {
+      fail BadRename { row, flaw }
+    }
+
+    if new_names.get(rename.old_name) is some(earlier) and earlier != rename.new_name {
+      fail BadRename { row, flaw: :contradiction }
+    }
+
+    new_names[rename.old_name] = rename.new_name
+  }
+
+  Table { new_names }
+}
+
+// Returns none if the class keeps its name. A new name isn't renamed again, so two can be swapped.
+pub fn Table.new_name(self, class: Str) -> Str? {
+  name = try @new_names.get(class)
+  if name == class { none } else { name }
+}
+
+fn flaw_in(name: Str) -> Flaw? {
+  if name.is_empty() or name.has(0) or name.bytes.find_in(names.whitespace) is not none {
+    return :not_a_class_name
+  }
+
+  if name.starts_with(".") { :leading_dot } else { none }
+}

@@ -1,0 +1,26 @@
+fn table_of(pairs: [(Str, Str)]) -> Table {
+  Table(pairs.map(((old_name, new_name)) => Rename { old_name, new_name }))
+}
+
+test "each class is renamed once, by its exact name" {
+  renames = table_of([("a", "b"), ("b", "a"), ("a", "b"), ("c", "c"), ("w-1.5", "2xl")])
+  expect renames.new_name("a") == "b" and renames.new_name("b") == "a"
+  expect renames.new_name("w-1.5") == "2xl"
+  expect renames.new_name(each("A", "aa", "c")) is none
+}
+
+test "a name that can't be meant is refused, in either column" {
+  (name, flaw) = each(
+    ("", Flaw.not_a_class_name),
+    ("btn big", Flaw.not_a_class_name),
+    ("a\u{0}", Flaw.not_a_class_name),
+    (".btn", Flaw.leading_dot),
+  )
+
+  expect table_of([("a", "b"), each((name, "x"), ("x", name))]) fails BadRename { row: 1, flaw }
+}
+
+test "a class can't have two new names" {
+  rows = [("a", each("a", "b")), ("x", "y"), ("a", "c")]
+  expect table_of(rows) fails BadRename { row: 2, flaw: :contradiction }
+}
