@@ -1,0 +1,58 @@
+import classmerge { BadRename, Edit, Location, Rename, Unparsed, merge }
+
+const buttons: List<Rename> = [
+  Rename { old_name: "a", new_name: "btn" },
+  Rename { old_name: "sm:b", new_name: "btn" },
+]
+
+fn rewritten(css: Str) -> Text { merge(css, buttons).css }
+
+test rewritten {
+  ""                                         => ""
+  `.a,.sm\:b{}`                              => `.btn,.btn{}`
+  `a#a.a.aa.a-b.b-a.A.aé.a\.b:a {}`          => `a#a.btn.aa.a-b.b-a.A.aé.a\.b:a {}`
+  `.\61 .x, .\61  .x, .\000061, .sm\3A b {}` => `.btn.x, .btn .x, .btn, .btn {}`
+  `/* .a */ .\78  /* .a */ >  ./**/a {}`     => `/* .a */ .\78  /* .a */ >  ./**/btn {}`
+  `:not(.a):nth-child(2 of .a) {}`           => `:not(.btn):nth-child(2 of .btn) {}`
+  `@media print { @scope (.a) { .x { &.a {} } } }` => `@media print { @scope (.btn) { .x { &.btn {} } } }`
+  `.a { *zoom: 1 }`                          => `.btn { *zoom: 1 }`
+  "\u{feff}.a\r\n\{\ttop: 0\u{0}}\r"         => "\u{feff}.btn\r\n\{\ttop: 0\u{0}}\r"
+}
+
+test "what only looks like a class stays" {
+  css = each(
+    `[class~="a"], [href$=".a"] { content: ".a"; mask: url(x.a); filter: progid:x.a(); --x: .a {} }`,
+    `@import "x.a"; @layer x.a { ::view-transition-old(.a) {} } @supports selector(.a) {}`,
+  )
+
+  merged = merge(css, buttons)
+  expect merged.css == css and merged.edits == [] and merged.unparsed == []
+}
+
+fn renamed_to(new_name: Str) -> Text {
+  merge(`.a b,.a>b{}`, [Rename { old_name: "a", new_name }]).css
+}
+
+test renamed_to {
+  "2"     => `.\32  b,.\32 >b{}`
+  "--"    => `.\-- b,.\-->b{}`
+  `x{}/*` => `.x\{\}\/\* b,.x\{\}\/\*>b{}`
+}
+
+test "edits and unparsed rules are located in the text that was passed in" {
+  merged = merge("\u{feff}.a\{}\r\n\r/*é😀*/.a\{} .a..x\{\n}\n.a\{}", buttons)
+  expect merged.css == "\u{feff}.btn\{}\r\n\r/*é😀*/.btn\{} .a..x\{\n}\n.btn\{}"
+  expect merged.edits == [
+    Edit { location: Location { start: 4, end: 5, line: 1, column: 2 }, replacement: "btn" },
+    Edit { location: Location { start: 21, end: 22, line: 3, column: 8 }, replacement: "btn" },
+    Edit { location: Location { start: 35, end: 36, line: 5, column: 2 }, replacement: "btn" },
+  ]
+
+  location = Location { start: 25, end: 33, line: 3, column: 12 }
+  expect merged.unparsed == [Unparsed { location, reason: :invalid_selector }]
+}
+
+test "a bad table is refused" {
+  rows = [Rename { old_name: ".a", new_name: "b" }]
+  expect merge("", rows) fails BadRename { row: 0, flaw: :leading_dot }
+}
