@@ -1,0 +1,74 @@
+//! Runs the built command on real files.
+
+use std::fs;
+use std::path::Path;
+use std::process::Command;
+
+struct Outcome {
+    code: i32,
+    stdout: String,
+    stderr: String,
+    written: Option<String>,
+}
+
+/// Runs the command in a folder of its own, which is named for the test.
+fn run(test: &str, table: &str, css: impl AsRef<[u8]>) -> Outcome {
+    let folder = Path::new(env!("CARGO_TARGET_TMPDIR")).join(test);
+    fs::create_dir_all(&folder).unwrap();
+    fs::write(folder.join("table.txt"), table).unwrap();
+    fs::write(folder.join("in.css"), css).unwrap();
+    let output = Command::new(env!("CARGO_BIN_EXE_merge-classes"))
+        .args(["table.txt", "in.css", "out.css"])
+        .current_dir(&folder)
+        .output()
+        .unwrap();
+
+    let written = fs::read_to_string(folder.join("out.css")).ok();
+    fs::remove_dir_all(&folder).unwrap();
+    Outcome {
+        code: output.status.code().unwrap(),
+        stdout: String::from_utf8(output.stdout).unwrap(),
+        stderr: String::from_utf8(output.stderr).unwrap(),
+        written,
+    }
+}
+
+#[test]
+fn a_clean_merge_is_silent() {
+    let outcome = run("clean", "\u{feff}a btn\r\n\nb  btn\n", ".a, .b {}\r\n");
+    assert_eq!(outcome.written.unwrap(), ".btn, .btn {}\r\n");
+    assert_eq!((outcome.code, outcome.stdout.as_str()), (0, ""));
+}
+
+#[test]
+fn an_unparsed_rule_is_copied_and_located() {
+    let outcome = run("unparsed", "a btn", ".a {}\n  .a..b {}");
+    assert_eq!(outcome.written.unwrap(), ".btn {}\n  .a..b {}");
+    assert_eq!(
+        outcome.stdout,
+        "in.css:2:3: copied untouched: invalid selector\n"
+    );
+    assert_eq!(outcome.code, 1);
+}
+
+#[test]
+fn a_bad_table_writes_nothing() {
+    for (table, message) in [
+        ("a b\nc", "table.txt: line 2 needs exactly two names\n"),
+        (
+            ".a b",
+            "row 1 of the renaming table: write a class name without its dot\n",
+        ),
+    ] {
+        let outcome = run("bad-table", table, ".a {}");
+        assert_eq!(outcome.stderr, message);
+        assert_eq!((outcome.code, outcome.written), (2, None));
+    }
+}
+
+#[test]
+fn a_file_that_is_not_utf8_is_refused() {
+    let outcome = run("latin-1", "a b", b".a { content: '\xe9' }");
+    assert!(outcome.stderr.starts_with("in.css: "));
+    assert_eq!((outcome.code, outcome.written), (2, None));
+}
