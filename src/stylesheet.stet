@@ -9,8 +9,13 @@ import ./tokens { Run, Tokens }
 // `value` leaves out any `!important`.
 pub data Declaration { run: Run, property: Text, value: Run, is_important: Bool }
 
-// `parent` is the index of the enclosing rule, and `run` has the prelude's tokens.
-pub data Rule { parent: Size?, prelude: Prelude, run: Run, declarations: List<Declaration> = [] }
+pub data Rule {
+  parent: Size?,   // The index of the enclosing rule.
+  subject: Size?,  // The index of the nearest style rule or scope, which may be this one.
+  prelude: Prelude,
+  run: Run,  // The prelude's tokens.
+  declarations: List<Declaration> = [],
+}
 
 pub data Skipped { run: Run, reason: Reason }
 
@@ -21,15 +26,15 @@ pub data Stylesheet {
   skipped: List<Skipped> = [],
 }
 
-// The inside of a rule, or the top level if `rule` is none. A block that `has_subject` is in a
-// style rule or a scope, so it may have declarations and relative selectors.
-data Block { rule: Size?, end: Size, has_subject: Bool }
+// The inside of a rule, or the top level if `rule` is none. Only a block that has a subject may
+// have declarations and relative selectors.
+data Block { rule: Size?, subject: Size?, end: Size }
 
 type Item = rule(Prelude, body: Run) | declaration(Declaration) | without_selectors
 
 pub fn parse(tokens: Tokens) -> Stylesheet {
   var sheet = Stylesheet {}, at = 0
-  var blocks: List<Block> = [Block { rule: none, end: tokens.items.size, has_subject: false }]
+  var blocks: List<Block> = [Block { rule: none, subject: none, end: tokens.items.size }]
   while at < tokens.items.size and blocks.last() is some(block) {
     if at >= block.end or is_filler(tokens, at, block) {
       if at >= block.end { _ = blocks.pop() }
@@ -53,9 +58,9 @@ pub fn parse(tokens: Tokens) -> Stylesheet {
       :rule(prelude, body) => {
         has_selectors = prelude is :style(_) | :scope(_, _)
         if has_selectors { sheet.classes.append(selectors.class_names(tokens, head)) }
-        sheet.rules.push(Rule { parent: block.rule, prelude, run: head })
-        has_subject = has_selectors or block.has_subject
-        blocks.push(Block { rule: sheet.rules.size - 1, end: body.end, has_subject })
+        subject = if has_selectors { sheet.rules.size } else { block.subject }
+        sheet.rules.push(Rule { parent: block.rule, subject, prelude, run: head })
+        blocks.push(Block { rule: sheet.rules.size - 1, subject, end: body.end })
         at = body.start
       }
       :declaration(declaration) => {
@@ -96,10 +101,10 @@ fn parse_item(tokens: Tokens, head: Run, block: Block) -> Item {
   if tokens.items[head.start].kind == :at_keyword { return parse_at_rule(tokens, head, body) }
 
   if body is some(inside) {
-    return :rule(:style(preludes.selector_list(tokens, head, block.has_subject)), inside)
+    return :rule(:style(preludes.selector_list(tokens, head, block.subject is not none)), inside)
   }
 
-  if not block.has_subject { fail Reason.invalid_declaration }
+  if block.subject is none { fail Reason.invalid_declaration }
   :declaration(parse_declaration(tokens, head) else fail Reason.invalid_declaration)
 }
 

@@ -1,0 +1,113 @@
+import ./renames { Rename }
+import ./tokens { Tokens }
+
+// Turns `.a => .b` into `.a { .b { top: 0 } }`.
+fn nested(preludes: Str) -> Text {
+  preludes.replace("=>", `{`) + `{ top: 0 }` + `}`.repeat(preludes.count("=>"))
+}
+
+// Whether two rules are for the same elements, once `.b` is renamed to `.a`.
+fn are_identical(first: Str, second: Str) -> Bool {
+  css = nested(first) + nested(second)
+  sheet = stylesheet.parse(Tokens(css))
+  identities = identify(sheet.rules, Table([Rename { old_name: "b", new_name: "a" }]))
+  var found = List<(Context, List<Id>)>()
+  for at, rule in sheet.rules {
+    if rule.subject is some(subject) and not rule.declarations.is_empty() {
+      found.push((identities[at].context, identities[subject].selectors))
+    }
+  }
+
+  found[0] == found[1]
+}
+
+test "how a selector is spelled doesn't matter" {
+  (first, second) = each(
+    (".a", `.\62`),
+    ("P>.a  i", "p /**/ > .b\ni"),
+    (".a.x:hover", "*:HOVER.x.b"),
+    (".a[type=x]", `.b[ TYPE = "x" ]`),
+    (".a:before", ".b::before"),
+    (":not(.x, .a)", ":not(.a, .b, .x)"),
+    (":nth-child(odd of .a)", ":nth-child(2N + 1 of .b)"),
+  )
+
+  expect are_identical(first, second)
+}
+
+test "selectors that differ in meaning or specificity are different" {
+  list = [
+    ".a",
+    ".A",
+    "a",
+    "#a",
+    ".a.b",
+    ".a .x",
+    ".x .a",
+    ".a.x",
+    `.a\.x`,
+    ".a>.x",
+    ".a+.x",
+    ".a~.x",
+    ":is(.a)",
+    ":where(.a)",
+    ":has(.a)",
+    ":has(>.a)",
+    "[a]",
+    "[a=x]",
+    "[a=X]",
+    "[a=x i]",
+    "[a~=x]",
+    ":hover::after",
+    "::after:hover",
+    ":x",
+    "::x",
+    "*",
+    `\*`,
+    "svg|a",
+    ":nth-child(2 of .a)",
+  ]
+
+  for at, first in list {
+    for second in list[..at] { expect not are_identical(first, second) }
+  }
+}
+
+test "a nested selector is identical to its flat form" {
+  (first, second) = each(
+    (".a => &:hover", ".b:hover"),
+    (".a => i", ".b i"),
+    (".a => > i => &::after", ".b > i::after"),
+    (".x .a => .y&", ".x .b.y"),
+    (".a => .x &", ".x .b"),
+    (".a => + &", ".b + .b"),
+    (".a => :not(&)", ":not(.b)"),
+    (".y .a => .x &", ".x :is(.y .b)"),
+    (".a, .b => &:hover", ".a:hover"),
+    (".a, #x => i", ":is(#x, .b) i"),
+    (".a => @media print", "@media print => .b"),
+    (".a => @media print => i", "@media print => .b i"),
+  )
+
+  expect are_identical(first, second)
+}
+
+test are_identical {
+  ".y .a => .x &", ".x .y .a"                        => false
+  ".a, #x => i", ".a i"                              => false
+  "@media (min-width:1px) => .a", "@MEDIA (MIN-WIDTH: 1px) => .b" => true
+  "@media x => @supports y => .a", "@supports y => @media x => @media x => .b" => true
+  "@media x => .a", ".b"                             => false
+  "@media x => .a", "@media y => .b"                 => false
+  "@media x => .a", "@supports x => .b"              => false
+  "@media x => @media y => .a", "@media y => .b"     => false
+  "@container X => .a", "@container x => .b"         => false
+  "@layer x => @layer y => .a", "@layer x.y => .b"   => true
+  "@layer x.y => .a", "@layer y.x => .b"             => false
+  "@layer => .a", "@layer => .b"                     => false
+  "@scope (.a) => i", "@scope (.b) => & i"           => true
+  "@scope (.a)", "@scope (.b)"                       => true
+  "@scope (.a) => i", "@scope (.x) => i"             => false
+  "@scope (.a) => i", "@scope (.b) to (.x) => i"     => false
+  ".x => @scope (.a) => i", ".y => @scope (.b) => i" => false
+}
