@@ -2,6 +2,8 @@
 
 pub module
 
+import ./src/conflicts { Reporter }
+import ./src/contests
 import ./src/locations { Locator }
 import ./src/preludes
 import ./src/renames { Table }
@@ -14,13 +16,22 @@ pub type BadRename = renames.BadRename
 pub type Flaw = renames.Flaw
 pub type Location = locations.Location
 pub type Edit = rewriting.Edit
+pub type Conflict = conflicts.Conflict
+pub type Contender = conflicts.Contender
+pub type Loser = conflicts.Loser
+pub type Precedence = conflicts.Precedence
 pub type Reason = preludes.Reason
 
 // A rule or a declaration that was copied untouched, so it may still have old class names.
 pub data Unparsed { location: Location, reason: Reason }
 
 // The rewritten stylesheet, and the reports on it. Each list is in the order of the text.
-pub data Merged { css: Text, edits: List<Edit>, unparsed: List<Unparsed> }
+pub data Merged {
+  css: Text,
+  edits: List<Edit>,
+  conflicts: List<Conflict>,
+  unparsed: List<Unparsed>,
+}
 
 // Renames the classes in the selectors of `css`. Only a bad table makes it fail, and never bad CSS.
 export fn merge(css: Str, rows: [Rename]) -> Merged fails BadRename {
@@ -33,5 +44,7 @@ export fn merge(css: Str, rows: [Rename]) -> Merged fails BadRename {
     Unparsed { location: locator.locate(part.run), reason: part.reason }
   })
 
-  Merged { css: rewriting.apply(css, edits), edits, unparsed }
+  reporter = Reporter { tokens: source, locator, rules: sheet.rules, edits }
+  found = contests.find(source, sheet.rules, new_names).map(contest => reporter.describe(contest))
+  Merged { css: rewriting.apply(css, edits), edits, conflicts: found, unparsed }
 }

@@ -8,6 +8,9 @@ import ./terms { Chain, Id, Terms, nothing }
 // What the at-rules around a rule add up to. `conditions` is a set, since all have to hold.
 pub data Context { conditions: Id = nothing, layer: Id = nothing, scope: Id = nothing }
 
+// Two selectors are identical, and under the same conditions, if they have the same Target.
+pub data Target { context: Context, selector: Id }
+
 // `selectors` has an Id for each of a style rule's own selectors, or one for a scope's root.
 pub data Identity { context: Context, selectors: List<Id> }
 

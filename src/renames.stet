@@ -30,6 +30,8 @@ BadRename is Shown {
 
 pub type Table { new_names: Map<Text, Text> }
 
+pub fn Table.empty() -> Table { Table { new_names: Map() } }
+
 pub fn Table.new(rows: [Rename]) -> Table {
   var new_names = Map<Text, Text>()
   for row, rename in rows {

@@ -20,8 +20,9 @@ pub fn plan(tokens: Tokens, classes: [Size], renames: Table, locator: Locator) -
   edits
 }
 
-pub fn apply(css: Str, edits: [Edit]) -> Text {
-  var rewritten = "", copied = 0
+// Returns the text from `start` on, with the edits made.
+pub fn apply(css: Str, edits: [Edit], start: Size = 0) -> Text {
+  var rewritten = "", copied = start
   for change in edits {
     rewritten.add(css[copied..change.location.start])
     rewritten.add(change.replacement)
@@ -30,4 +31,11 @@ pub fn apply(css: Str, edits: [Edit]) -> Text {
 
   rewritten.add(css[copied..])
   rewritten
+}
+
+// Returns one part of the text, with the edits made that are inside it.
+pub fn excerpt(css: Str, edits: [Edit], part: Location) -> Text {
+  first = edits.partition_point(change => change.location.start < part.start)
+  count = edits[first..].partition_point(change => change.location.end <= part.end)
+  apply(css[..part.end], edits[first..first + count], part.start)
 }

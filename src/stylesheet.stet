@@ -17,6 +17,11 @@ pub data Rule {
   declarations: List<Declaration> = [],
 }
 
+// Returns where each of a subject's selectors is written. A scope's prelude stands for its root.
+pub fn Rule.selector_runs(self) -> List<Run> {
+  if @prelude is :style(parsed) { parsed.lists[0].map(selector => selector.run) } else { [@run] }
+}
+
 pub data Skipped { run: Run, reason: Reason }
 
 // Each list is in the order of the text. `classes` has the index of each token that names a class.

@@ -1,0 +1,90 @@
+// Describes a contest in the stylesheet's own text and places.
+
+import ./cascade { Entry }
+import ./contests { Contest }
+import ./locations { Location, Locator }
+import ./rewriting { Edit }
+import ./stylesheet { Rule }
+import ./tokens { Run, Tokens }
+
+// A declaration, and the selector that brings it into a conflict, as they were written.
+pub data Contender {
+  selector: Text,
+  selector_location: Location,
+  property: Text,
+  // Without any `!important`.
+  value: Text,
+  is_important: Bool,
+  // Where the declaration is.
+  location: Location,
+}
+
+// What decided between two declarations. Order decides only if they're equally important.
+pub type Precedence = importance | order
+
+pub data Loser { contender: Contender, lost_by: Precedence }
+
+// A property that newly identical selectors set differently.
+pub data Conflict {
+  // The winner's selector, as it's now written.
+  selector: Text,
+  // The at-rules and the style rules that it's nested in, outermost first, as they're now written.
+  enclosing: List<Text>,
+  property: Text,
+  winner: Contender,
+  // One for each old selector that used to get something else, in the order of the text.
+  losers: List<Loser>,
+}
+
+pub data Reporter { tokens: read Tokens, locator: read Locator, rules: [Rule], edits: [Edit] }
+
+pub fn Reporter.describe(self, contest: Contest) -> Conflict {
+  winner = contest.verdict.winner
+  var losers = contest.verdict.losers.map(entry => {
+    Loser { contender: @contender(entry), lost_by: precedence(winner, entry) }
+  })
+
+  losers.sort_by(loser => loser.contender.location.start)
+  Conflict {
+    selector: @rewritten(winner.selector),
+    enclosing: @enclosing(winner.rule),
+    property: contest.property,
+    winner: @contender(winner),
+    losers,
+  }
+}
+
+fn precedence(winner: Entry, loser: Entry) -> Precedence {
+  if winner.declaration.is_important == loser.declaration.is_important {
+    :order
+  } else {
+    :importance
+  }
+}
+
+fn Reporter.contender(self, entry: Entry) -> Contender {
+  Contender {
+    selector: @tokens.text_of(entry.selector),
+    selector_location: @locator.locate(entry.selector),
+    property: entry.declaration.property,
+    value: @tokens.text_of(entry.declaration.value),
+    is_important: entry.declaration.is_important,
+    location: @locator.locate(entry.declaration.run),
+  }
+}
+
+// Lists the preludes around a rule's declarations, apart from the one that has their selector.
+fn Reporter.enclosing(self, rule: Size) -> List<Text> {
+  var preludes = List<Text>(), next: Size? = rule
+  while next is some(at) {
+    if @rules[rule].subject != at { preludes.push(@rewritten(@rules[at].run)) }
+    next = @rules[at].parent
+  }
+
+  preludes.reverse()
+  preludes
+}
+
+fn Reporter.rewritten(self, run: Run) -> Text {
+  rewriting.excerpt(@tokens.css, @edits, @locator.locate(run))
+}

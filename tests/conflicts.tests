@@ -1,0 +1,83 @@
+import classmerge { Conflict, Contender, Location, Rename, merge }
+
+fn conflicts_in(css: Str) -> List<Conflict> {
+  merge(css, ["a", "b", "c"].map(old_name => Rename { old_name, new_name: "btn" })).conflicts
+}
+
+fn summary(conflict: Conflict) -> Text {
+  place = (conflict.enclosing + [conflict.selector]).join(" / ")
+  losers = conflict.losers.map(loser => "{side(loser.contender)} by {loser.lost_by.name}")
+  "{place} {conflict.property}: {side(conflict.winner)} beats {losers.join(", ")}"
+}
+
+fn side(contender: Contender) -> Text { "{contender.selector} {contender.value}" }
+
+fn report(css: Str) -> List<Text> { conflicts_in(css).map(summary) }
+
+test "the later declaration wins" {
+  expect report(`.a { color: red; top: 0 } .b { COLOR: blue; left: 0 }`)
+    == [".btn color: .b blue beats .a red by order"]
+}
+
+test "importance comes before order" {
+  expect report(`.a { top: 1 !important } .b { top: 2 !important } .c { top: 3 }`)
+    == [".btn top: .b 2 beats .a 1 by order, .c 3 by importance"]
+
+  expect report(`.a { top: 1 !important } .b { top: 1 }`)
+    == [".btn top: .a 1 beats .b 1 by importance"]
+}
+
+test "a class that already had the new name competes too" {
+  expect report(`.btn { top: 1 } .a { top: 2 }`) == [".btn top: .a 2 beats .btn 1 by order"]
+}
+
+test "each selector of a list competes by itself" {
+  expect report(`.a:hover, p, .a { top: 1 } .b, .b:hover, p { top: 2 }`) == [
+    ".btn top: .b 2 beats .a 1 by order",
+    ".btn:hover top: .b:hover 2 beats .a:hover 1 by order",
+  ]
+}
+
+test "only what an old selector used to get can lose" {
+  expect report(`.a, .b, .c { top: 1 } .a { top: 2 } .b, .c { top: 3 }`)
+    == [".btn top: .b 3 beats .a 2 by order"]
+}
+
+test "there's no conflict if the merge changes nothing for any selector" {
+  css = each(
+    `.a { top: 1 } .a { top: 2 }`,
+    `.a { top: 1 } .\61 { top: 2 }`,
+    `.a { top: 1PX } .b { top: /**/ 1px }`,
+    `.a, .b { display: -webkit-flex; display: flex }`,
+    `.a { top: 1 } .b { top: 2 } .a, .b { top: 3 }`,
+    `.a { --x: 1 } .b { --X: 2 }`,
+    `.a { top: 1 } .b:hover { top: 2 } @media print { .c { top: 3 } }`,
+    `.a { top: 1 } .b, ..x { top: 2 }`,
+  )
+
+  expect report(css) == []
+}
+
+test "a conflict says what it's nested in" {
+  expect report(`@media print { .a:hover { top: 1 } } .b { &:hover { @media print { top: 2 } } }`)
+    == [".btn / @media print / &:hover top: &:hover 2 beats .a:hover 1 by order"]
+
+  expect report(`@scope (.a) { top: 1; i { --x: 1 } } @scope (.b) { top: 2; i { --x: } }`) == [
+    "@scope (.btn) top: @scope (.b) 2 beats @scope (.a) 1 by order",
+    "@scope (.btn) / i --x: i  beats i 1 by order",
+  ]
+}
+
+test "a declaration after a nested rule comes after it" {
+  expect report(`.a { top: 1 } .b { & { top: 2 } top: 3 }`)
+    == [".btn top: .b 3 beats .a 1 by order"]
+}
+
+test "both sides of a conflict are located" {
+  conflict = conflicts_in("p, .a \{\n  top: 1 !important;\n}\n.b \{ top: 2 }")[0]
+  loser = conflict.losers[0].contender
+  expect conflict.winner.selector_location == Location { start: 3, end: 5, line: 1, column: 4 }
+  expect conflict.winner.location == Location { start: 10, end: 27, line: 2, column: 3 }
+  expect loser.location == Location { start: 36, end: 42, line: 4, column: 6 }
+  expect conflict.winner.is_important and not loser.is_important
+}
