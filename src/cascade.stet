@@ -38,6 +38,10 @@ fn beats(entry: Entry, other: Entry) -> Bool {
   mine.run.start > theirs.run.start
 }
 
+// A shorthand's value isn't taken apart, so it counts as different from any other property's.
 fn differs(entry: Entry, other: Entry) -> Bool {
-  entry.value != other.value or entry.declaration.is_important != other.declaration.is_important
+  (mine, theirs) = (entry.declaration, other.declaration)
+  mine.property != theirs.property
+    or entry.value != other.value
+    or mine.is_important != theirs.is_important
 }

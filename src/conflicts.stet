@@ -30,6 +30,7 @@ pub data Conflict {
   selector: Text,
   // The at-rules and the style rules that it's nested in, outermost first, as they're now written.
   enclosing: List<Text>,
+  // What they all set. A contender may set it through a shorthand.
   property: Text,
   winner: Contender,
   // One for each old selector that used to get something else, in the order of the text.

@@ -3,6 +3,7 @@
 import ./cascade { Entry, Verdict }
 import ./identity { Identity, Target }
 import ./renames { Table }
+import ./shorthands
 import ./spelling
 import ./stylesheet { Rule }
 import ./tokens { Run, Tokens }
@@ -16,12 +17,8 @@ data Use { origin: Target, rule: Size, selector: Run }
 pub fn find(tokens: Tokens, rules: [Rule], renames: Table) -> List<Contest> {
   var contests = List<Contest>()
   for _, group in uses_by_target(rules, renames) {
-    if group.all(use => use.origin == group[0].origin) { continue }
-
-    for property, entries in entries_by_property(tokens, rules, group) {
-      verdict = cascade.judge(entries)
-      if not verdict.losers.is_empty() { contests.push(Contest { property, verdict }) }
-    }
+    is_newly_identical = group.any(use => use.origin != group[0].origin)
+    if is_newly_identical { contests.append(contests_among(tokens, rules, group)) }
   }
 
   contests.sort_by(contest => {
@@ -51,7 +48,24 @@ fn target(identities: [Identity], rule: Size, subject: Size, position: Size) -> 
   Target { context: identities[rule].context, selector: identities[subject].selectors[position] }
 }
 
-fn entries_by_property(tokens: Tokens, rules: [Rule], group: [Use]) -> Map<Text, List<Entry>> {
+// Shorthands meet once for each longhand that they share, so a contest that repeats one is left
+// out.
+fn contests_among(tokens: Tokens, rules: [Rule], group: [Use]) -> List<Contest> {
+  var contests = Set<Contest>()
+  for longhand, entries in entries_by_longhand(tokens, rules, group) {
+    verdict = cascade.judge(entries)
+    if verdict.losers.is_empty() { continue }
+
+    declared = (verdict.losers + [verdict.winner]).map(entry => entry.declaration.property)
+    contests.add(Contest { property: shorthands.narrowest(declared) else longhand, verdict })
+  }
+
+  contests.keys()
+}
+
+fn entries_by_longhand(tokens: Tokens, rules: [Rule], group: [Use]) -> Map<Text, List<Entry>> {
+  declarations = group.flat_map(use => rules[use.rule].declarations)
+  rivals = Set.of(declarations.map(declaration => declaration.property)).keys()
   var entries = Map<Text, List<Entry>>()
   for use in group {
     for declaration in rules[use.rule].declarations {
@@ -64,7 +78,9 @@ fn entries_by_property(tokens: Tokens, rules: [Rule], group: [Use]) -> Map<Text,
         value,
       }
 
-      entries.get_or_insert(declaration.property, []).push(entry)
+      for longhand in shorthands.longhands(declaration.property, rivals) {
+        entries.get_or_insert(longhand, []).push(entry)
+      }
     }
   }
 

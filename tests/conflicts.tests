@@ -81,3 +81,29 @@ test "both sides of a conflict are located" {
   expect loser.location == Location { start: 36, end: 42, line: 4, column: 6 }
   expect conflict.winner.is_important and not loser.is_important
 }
+
+test "a shorthand competes with the properties that it sets" {
+  expect report(`.a { background-color: red } .b { background: none }`)
+    == [".btn background-color: .b none beats .a red by order"]
+
+  expect report(`.a { border: 0 } .b { border-color: red }`)
+    == [".btn border-color: .b red beats .a 0 by order"]
+
+  expect report(`.a { border-top: 0 } .b { border-color: red }`)
+    == [".btn border-top-color: .b red beats .a 0 by order"]
+
+  expect report(`.a { border: 0; flex: 1 } .b { border-radius: 1; flex-wrap: wrap }`) == []
+}
+
+test "two of one shorthand make one conflict, unless all that they set is overridden" {
+  expect report(`.a { gap: 1 } .b { gap: 2 }`) == [".btn gap: .b 2 beats .a 1 by order"]
+  expect report(`.a { gap: 1 } .b { gap: 2 } .a, .b { row-gap: 3; column-gap: 4 }`) == []
+}
+
+test "`all` competes with everything that it resets" {
+  expect report(`.a { margin: 1; --x: 1; direction: rtl } .b { all: unset }`)
+    == [".btn margin: .b unset beats .a 1 by order"]
+
+  expect report(`.a { all: revert } .b { all: unset }`)
+    == [".btn all: .b unset beats .a revert by order"]
+}
