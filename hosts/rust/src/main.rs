@@ -5,7 +5,7 @@ use std::path::{Path, PathBuf};
 use std::process::ExitCode;
 use std::{env, fs};
 
-use stet_classmerge::{merge, Location, Merged, Reason, Rename};
+use stet_classmerge::{merge, Conflict, Contender, Location, Merged, Precedence, Reason, Rename};
 
 const USAGE: &str = "usage: merge-classes TABLE INPUT OUTPUT
 Each line of TABLE has an old class name, a space and a new one.";
@@ -66,6 +66,9 @@ fn parse_table(text: &str) -> Result<Vec<Rename>, String> {
 
 fn report(input: &Path, merged: &Merged) -> Vec<String> {
     let mut lines = Vec::new();
+    for conflict in &merged.conflicts {
+        lines.extend(conflict_lines(input, conflict));
+    }
     for part in &merged.unparsed {
         let place = place(input, &part.location);
         lines.push(format!(
@@ -74,6 +77,42 @@ fn report(input: &Path, merged: &Merged) -> Vec<String> {
         ));
     }
     lines
+}
+
+fn conflict_lines(input: &Path, conflict: &Conflict) -> Vec<String> {
+    let mut heading = format!(
+        "conflict over {} for {}",
+        conflict.property, conflict.selector
+    );
+    for prelude in conflict.enclosing.iter().rev() {
+        heading += &format!(" in {prelude}");
+    }
+
+    let mut lines = vec![heading, contender_line(input, &conflict.winner, "wins")];
+    for loser in &conflict.losers {
+        let outcome = match loser.lost_by {
+            Precedence::Importance => "loses by importance",
+            Precedence::Order => "loses by order",
+        };
+        lines.push(contender_line(input, &loser.contender, outcome));
+    }
+    lines
+}
+
+fn contender_line(input: &Path, contender: &Contender, outcome: &str) -> String {
+    let Contender {
+        selector,
+        property,
+        value,
+        ..
+    } = contender;
+    let place = place(input, &contender.location);
+    let importance = if contender.is_important {
+        " !important"
+    } else {
+        ""
+    };
+    format!("  {place}: {selector} {{ {property}: {value}{importance} }} {outcome}")
 }
 
 fn place(input: &Path, location: &Location) -> String {

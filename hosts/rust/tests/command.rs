@@ -72,3 +72,25 @@ fn a_file_that_is_not_utf8_is_refused() {
     assert!(outcome.stderr.starts_with("in.css: "));
     assert_eq!((outcome.code, outcome.written), (2, None));
 }
+
+#[test]
+fn the_example_has_three_conflicts() {
+    let table = include_str!("../../../examples/renames.txt");
+    let outcome = run(
+        "example",
+        table,
+        include_str!("../../../examples/buttons.css"),
+    );
+    let expected = r"conflict over color for .btn
+  in.css:4:12: .btn-old { color: black !important } wins
+  in.css:2:11: .button { color: white } loses by importance
+conflict over background-color for &:hover in .btn
+  in.css:9:13: &:hover { background: url(glow.cta.png) } wins
+  in.css:5:18: .btn-old:hover { background-color: silver } loses by order
+conflict over width for .btn in @media (max-width: 600px)
+  in.css:14:17: .ui\:button { width: auto } wins
+  in.css:13:27: .form-submit { width: 100% } loses by order
+in.css:17:1: copied untouched: invalid selector
+";
+    assert_eq!((outcome.code, outcome.stdout.as_str()), (1, expected));
+}

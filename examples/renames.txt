@@ -1,0 +1,5 @@
+button btn
+btn-old btn
+cta btn
+form-submit btn
+ui:button btn

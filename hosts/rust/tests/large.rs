@@ -1,0 +1,65 @@
+//! Calls the library with stylesheets that are far larger and deeper than real ones, on the small
+//! stack of a test's thread.
+
+use stet_classmerge::{merge, Merged, Rename};
+
+const COUNT: usize = 100_000;
+
+/// Merges `.a` and `.b` into `.btn`. These stylesheets have no other text that looks like them.
+fn merged(css: &str) -> Merged {
+    let renames = ["a", "b"].map(|name| Rename {
+        old_name: name.into(),
+        new_name: "btn".into(),
+    });
+    let merged = merge(css, &renames).unwrap();
+    assert!(merged.css == css.replace(".b", ".btn").replace(".a", ".btn"));
+    merged
+}
+
+fn numbered(part: impl Fn(usize) -> String) -> String {
+    (0..COUNT).map(part).collect()
+}
+
+#[test]
+fn many_conflicts_on_one_line() {
+    let css =
+        numbered(|n| format!(".é{n} .a{{color:red;margin:0}}.é{n} .b{{color:blue;margin:0}}"));
+    let conflicts = merged(&css).conflicts;
+    assert_eq!(conflicts.len(), COUNT);
+
+    let last = &conflicts[COUNT - 1].winner.location;
+    assert_eq!(last.column, css[..last.start].chars().count() + 1);
+}
+
+#[test]
+fn many_rules_for_one_selector() {
+    let css = numbered(|n| format!(".a{{top:{n}px;--x{n}:1}}.b{{top:{n}em}}"));
+    assert_eq!(merged(&css).conflicts.len(), 1);
+}
+
+#[test]
+fn deeply_nested_rules() {
+    for opening in [
+        numbered(|n| format!("@media (width:{n}px){{")),
+        numbered(|n| format!("&.x{n}{{")),
+        numbered(|_| "i,p{".to_string()),
+    ] {
+        let closing = "}".repeat(COUNT);
+        let css = format!("p{{{opening}.a{{top:1}}.b{{top:2}}{closing}}}");
+        assert_eq!(merged(&css).conflicts[0].enclosing.len(), COUNT + 1);
+    }
+}
+
+#[test]
+fn deeply_nested_selectors() {
+    let (opening, closing) = (":is(".repeat(COUNT), ")".repeat(COUNT));
+    let css = format!("{opening}.a{closing}{{top:1}}{opening}.b{closing}{{top:2}}");
+    assert_eq!(merged(&css).conflicts.len(), 1);
+}
+
+#[test]
+fn many_things_that_are_never_closed() {
+    for opening in ["{", "(", "/* ", "url(", "'\n"] {
+        assert_eq!(merged(&opening.repeat(COUNT)).unparsed.len(), 1);
+    }
+}
