@@ -20,8 +20,31 @@ pub data Verdict { winner: Entry, losers: List<Entry> }
 pub fn judge(entries: [Entry]) -> Verdict {
   require not entries.is_empty()
 
+  // The winner is important if any is, and is the last of those that are as important as it.
+  claim entries.has(result.winner)
+  claim every entry in entries { outranks_or_ties(result.winner, entry) }
+
+  // Each loser is what its old selector used to get, and isn't what it gets now.
+  claim every loser in result.losers {
+    entries.has(loser) and used_to_apply(loser, entries) and not sets_alike(loser, result.winner)
+  }
+
+  // No old selector gets something different without being reported.
+  claim every entry in entries {
+    if used_to_apply(entry, entries)
+        and not sets_alike(entry, result.winner)
+        and has_own_place(entry, entries) {
+      any loser in result.losers { loser.origin == entry.origin }
+    }
+  }
+
   var winner = entries[0], strongest = Map<Target, Entry>()
-  for entry in entries {
+  for at, entry in entries {
+    invariant every done in entries[..at] { strongest.has(done.origin) }
+    invariant every origin, best in strongest {
+      best.origin == origin and entries.has(best) and used_to_apply(best, entries[..at])
+    }
+
     if beats(entry, winner) { winner = entry }
     if not strongest.has(entry.origin) or beats(entry, strongest[entry.origin]) {
       strongest[entry.origin] = entry
@@ -30,6 +53,31 @@ pub fn judge(entries: [Entry]) -> Verdict {
 
   losers = strongest.values().filter(entry => differs(entry, winner))
   Verdict { winner, losers }
+}
+
+spec fn outranks_or_ties(entry: Entry, other: Entry) -> Bool {
+  (mine, theirs) = (entry.declaration, other.declaration)
+  (mine.is_important and not theirs.is_important)
+    or (mine.is_important == theirs.is_important and mine.run.start >= theirs.run.start)
+}
+
+spec fn used_to_apply(entry: Entry, entries: [Entry]) -> Bool {
+  every other in entries {
+    other.origin != entry.origin or outranks_or_ties(entry, other)
+  }
+}
+
+spec fn sets_alike(entry: Entry, other: Entry) -> Bool {
+  entry.declaration.property == other.declaration.property
+    and entry.value == other.value
+    and entry.declaration.is_important == other.declaration.is_important
+}
+
+// Entries from one place in the text are one declaration. That's so of any from a real stylesheet.
+spec fn has_own_place(entry: Entry, entries: [Entry]) -> Bool {
+  every other in entries {
+    other.declaration.run.start != entry.declaration.run.start or sets_alike(entry, other)
+  }
 }
 
 fn beats(entry: Entry, other: Entry) -> Bool {

@@ -33,6 +33,17 @@ pub type Table { new_names: Map<Text, Text> }
 pub fn Table.empty() -> Table { Table { new_names: Map() } }
 
 pub fn Table.new(rows: [Rename]) -> Table {
+  // Every row counts, and there's nothing in the table but the rows.
+  claim if succeeds {
+    every rename in rows { result.new_names.get(rename.old_name) == rename.new_name }
+  }
+
+  claim if succeeds {
+    every name, _ in result.new_names {
+      any rename in rows { rename.old_name == name }
+    }
+  }
+
   var new_names = Map<Text, Text>()
   for row, rename in rows {
     if (flaw_in(rename.old_name) else flaw_in(rename.new_name)) is some(flaw) {
@@ -51,6 +62,8 @@ pub fn Table.new(rows: [Rename]) -> Table {
 
 // Returns none if the class keeps its name. A new name isn't renamed again, so two can be swapped.
 pub fn Table.new_name(self, class: Str) -> Str? {
+  claim (result else class) == (@new_names.get(class) else class)
+
   name = try @new_names.get(class)
   if name == class { none } else { name }
 }
