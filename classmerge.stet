@@ -5,6 +5,7 @@ pub module
 import ./src/conflicts { Reporter }
 import ./src/contests
 import ./src/locations { Locator }
+import ./src/names
 import ./src/preludes
 import ./src/renames { Table }
 import ./src/rewriting
@@ -35,11 +36,30 @@ pub data Merged {
 
 // Renames the classes in the selectors of `css`. Only a bad table makes it fail, and never bad CSS.
 export fn merge(css: Str, rows: [Rename]) -> Merged fails BadRename {
+  // Every byte outside the edits stays as it was.
+  claim if succeeds {
+    result.css.bytes == rewriting.spliced(css, result.edits, 0, css.size)
+  }
+
+  // No edit stops in the middle of a name, as it would if it took `btn` from `btn-large`.
+  claim if succeeds {
+    every change in result.edits { names.ends_name(css, change.location.end) }
+  }
+
+  // No edit touches what couldn't be parsed.
+  claim if succeeds {
+    every change in result.edits {
+      every part in result.unparsed {
+        change.location.end <= part.location.start or part.location.end <= change.location.start
+      }
+    }
+  }
+
   new_names = Table(rows)
   source = Tokens(css)
   locator = Locator(source)
   sheet = stylesheet.parse(source)
-  edits = rewriting.plan(source, sheet.classes, new_names, locator)
+  edits = rewriting.plan(sheet.classes, new_names, locator)
   unparsed = sheet.skipped.map(part => {
     Unparsed { location: locator.locate(part.run), reason: part.reason }
   })

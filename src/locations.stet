@@ -8,7 +8,11 @@ pub data Location { start: Size, end: Size, line: Size, column: Size }
 
 // `uncounted` has the offset of each byte that doesn't begin a column. With it, finding a column
 // doesn't take a pass over its line, which in minified CSS is the whole file.
-pub type Locator { tokens: read Tokens, line_starts: List<Size>, uncounted: List<Size> }
+pub type Locator {
+  pub readonly tokens: read Tokens,
+  line_starts: List<Size>,
+  uncounted: List<Size>,
+}
 
 pub fn Locator.new(tokens: Tokens) -> Locator {
   css = tokens.css

@@ -43,6 +43,7 @@ fn character_end(css: Str, at: Size) -> Size {
 // hexadecimal digits is part of the escape, so `.\61 .b` is `.a.b`.
 pub fn escape_end(css: Str, at: Size) -> Size {
   require at + 1 < css.size
+  claim at + 1 < result <= css.size
 
   end = hex_digits_end(css, at + 1)
   if end == at + 1 or (end < css.size and whitespace.has(css[end])) {
@@ -52,8 +53,18 @@ pub fn escape_end(css: Str, at: Size) -> Size {
   }
 }
 
+// No letter, digit, dash, underscore or character beyond ASCII comes next.
+pub spec fn ends_name(css: [u8], at: Int) -> Bool {
+  css.get(at) is not some('a'..='z' | 'A'..='Z' | '0'..='9' | '-' | '_' | 0x80..=0xff)
+}
+
 // Returns where the run of name characters and escapes ends that begins at `start`.
 pub fn name_end(css: Str, start: Size) -> Size {
+  require start <= css.size
+  claim start <= result <= css.size
+  claim if starts_name(css, start) { result > start }
+  claim ends_name(css, result)
+
   var at = start
   while at < css.size {
     if is_name_byte(css[at]) {

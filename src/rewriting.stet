@@ -9,10 +9,14 @@ import ./tokens { Run, Tokens }
 pub data Edit { location: Location, replacement: Text }
 
 // `classes` has the indexes of the tokens that name classes.
-pub fn plan(tokens: Tokens, classes: [Size], renames: Table, locator: Locator) -> List<Edit> {
+pub fn plan(classes: [Size], renames: Table, locator: Locator) -> List<Edit> {
+  claim every change in result {
+    any at in classes { replaces_token(change, locator.tokens, at) }
+  }
+
   var edits = List<Edit>()
   for at in classes {
-    new_name = renames.new_name(tokens.meaning(at)) else continue
+    new_name = renames.new_name(locator.tokens.meaning(at)) else continue
     location = locator.locate(Run { start: at, end: at + 1 })
     edits.push(Edit { location, replacement: names.escape(new_name) })
   }
@@ -20,10 +24,35 @@ pub fn plan(tokens: Tokens, classes: [Size], renames: Table, locator: Locator) -
   edits
 }
 
+spec fn replaces_token(change: Edit, tokens: Tokens, at: Int) -> Bool {
+  tokens.items.get(at) is some(token)
+    and change.location.start == token.start
+    and change.location.end == token.end
+}
+
+// The bytes of `css` in `start..end`, with each edit's replacement in place of what it locates.
+pub spec fn spliced(css: [u8], edits: [Edit], start: Int, end: Int) -> [u8] {
+  last = edits.last() else return between(css, start, end)
+  spliced(css, edits[..edits.size - 1], start, last.location.start)
+    + last.replacement.bytes
+    + between(css, last.location.end, end)
+}
+
+spec fn between(css: [u8], start: Int, end: Int) -> [u8] {
+  if 0 <= start <= end <= css.size { css[start..end] } else { [] }
+}
+
 // Returns the text from `start` on, with the edits made.
 pub fn apply(css: Str, edits: [Edit], start: Size = 0) -> Text {
+  require start <= css.size
+  claim result.bytes == spliced(css, edits, start, css.size)
+
   var rewritten = "", copied = start
-  for change in edits {
+  for at, change in edits {
+    invariant every end in copied..css.size + 1 {
+      spliced(css, edits[..at], start, end) == rewritten.bytes + css.bytes[copied..end]
+    }
+
     rewritten.add(css[copied..change.location.start])
     rewritten.add(change.replacement)
     copied = change.location.end

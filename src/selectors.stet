@@ -42,6 +42,8 @@ pub fn parse(tokens: Tokens, run: Run, is_relative: Bool) -> Selectors {
 
 // Returns the index of each token that's a class's name, in selectors that `parse` accepts.
 pub fn class_names(tokens: Tokens, run: Run) -> List<Size> {
+  claim every at in result { run.start < at < run.end and is_class_name(tokens, at) }
+
   var found = List<Size>(), at = run.start
   while at < run.end {
     kind = tokens.items[at].kind
@@ -51,6 +53,12 @@ pub fn class_names(tokens: Tokens, run: Run) -> List<Size> {
   }
 
   found
+}
+
+pub spec fn is_class_name(tokens: Tokens, at: Int) -> Bool {
+  0 < at < tokens.items.size
+    and tokens.items[at - 1].kind == :mark('.')
+    and tokens.items[at].kind == :name
 }
 
 // What a pseudo-class or a pseudo-element has in its parentheses.

@@ -38,9 +38,21 @@ data Block { rule: Size?, subject: Size?, end: Size }
 type Item = rule(Prelude, body: Run) | declaration(Declaration) | without_selectors
 
 pub fn parse(tokens: Tokens) -> Stylesheet {
+  claim every class in result.classes { selectors.is_class_name(tokens, class) }
+  claim every part in result.skipped { part.run.start < part.run.end <= tokens.items.size }
+  claim skips_no_class(result)
+
   var sheet = Stylesheet {}, at = 0
   var blocks: List<Block> = [Block { rule: none, subject: none, end: tokens.items.size }]
   while at < tokens.items.size and blocks.last() is some(block) {
+    invariant every class in sheet.classes { class < at and selectors.is_class_name(tokens, class) }
+    invariant every part in sheet.skipped {
+      part.run.start < part.run.end <= min(at, tokens.items.size)
+    }
+
+    invariant skips_no_class(sheet)
+    invariant every open in blocks { open.end <= tokens.items.size }
+
     if at >= block.end or is_filler(tokens, at, block) {
       if at >= block.end { _ = blocks.pop() }
       at += 1
@@ -79,6 +91,12 @@ pub fn parse(tokens: Tokens) -> Stylesheet {
   sheet
 }
 
+pub spec fn skips_no_class(sheet: Stylesheet) -> Bool {
+  every part in sheet.skipped {
+    every class in sheet.classes { class < part.run.start or part.run.end <= class }
+  }
+}
+
 fn is_filler(tokens: Tokens, at: Size, block: Block) -> Bool {
   tokens.items[at].kind == if block.rule is none { :html_comment_mark } else { :mark(';') }
 }
@@ -98,6 +116,10 @@ fn head_end(tokens: Tokens, start: Size, block: Block) -> Size {
 }
 
 fn parse_item(tokens: Tokens, head: Run, block: Block) -> Item {
+  claim if succeeds and result is :rule(_, inside) {
+    inside.start == head.end + 1 and inside.end <= tokens.items.size
+  }
+
   ending = tokens.kind(head.end, block.end)
   if ending is none and block.rule is none { fail Reason.unfinished }
 

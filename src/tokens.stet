@@ -24,12 +24,39 @@ pub data Token { kind: Kind, start: Size, end: Size, follows_space: Bool, closer
 // The tokens whose indexes are in `start..end`.
 pub data Run { start: Size, end: Size }
 
-pub data Tokens { css: Str, items: List<Token> }
+pub type Tokens { pub readonly css: Str, pub readonly items: List<Token> }
+  claim every token in @items { fits(token, @css) }
+  claim are_in_order(@items)
+  claim have_later_closers(@items)
+
+spec fn fits(token: Token, css: [u8]) -> Bool {
+  token.start < token.end <= css.size and (token.kind != :name or names.ends_name(css, token.end))
+}
+
+spec fn are_in_order(items: [Token]) -> Bool {
+  every later in 0..items.size {
+    every earlier in 0..later { items[earlier].end <= items[later].start }
+  }
+}
+
+spec fn have_later_closers(items: [Token]) -> Bool {
+  every at, token in items {
+    if token.closer is some(closer) { at < closer < items.size }
+  }
+}
 
 pub fn Tokens.new(css: Str) -> Tokens {
+  claim result.css == css
+
   var items = List<Token>(), follows_space = false
   var at = if css.starts_with(byte_order_mark) { byte_order_mark.size } else { 0 }
   while at < css.size {
+    invariant every token in items {
+      fits(token, css) and token.end <= at and token.closer is none
+    }
+
+    invariant are_in_order(items)
+
     if names.whitespace.has(css[at]) {
       at += 1
       follows_space = true
@@ -54,6 +81,8 @@ pub fn Tokens.kind(self, at: Size, end: Size) -> Kind? {
 
 // Returns the index that follows a token, and all that it encloses if it's a bracket.
 pub fn Tokens.after(self, at: Size) -> Size {
+  claim at < result <= @items.size
+
   token = @items[at]
   if token.closer is some(closer) { return closer + 1 }
   if closing_kind(token.kind) is none { at + 1 } else { @items.size }
@@ -61,6 +90,8 @@ pub fn Tokens.after(self, at: Size) -> Size {
 
 // Returns the index of the first of `marks` that's outside any brackets, or else the run's end.
 pub fn Tokens.find_mark(self, run: Run, marks: AsciiSet) -> Size {
+  claim min(run.start, run.end) <= result <= run.end
+
   var at = run.start
   while at < run.end {
     if @items[at].kind is :mark(mark) and marks.has(mark) { return at }
@@ -106,8 +137,14 @@ table closing_kind(opener: Kind) -> Kind? {
 
 // As in a browser, a bracket can close only the innermost open one, and is otherwise a stray mark.
 fn pair_brackets(edit items: [Token]) {
+  proved require have_later_closers(items)
+  claim have_later_closers(items)
+  claim every at, token in items { token == Token { ..(old items)[at], closer: token.closer } }
+
   var open = List<Size>()
   for at in 0..items.size {
+    invariant every opener in open { opener < at }
+
     if closing_kind(items[at].kind) is not none {
       open.push(at)
     } else if open.last() is some(opener) and closing_kind(items[opener].kind) == items[at].kind {
@@ -125,6 +162,10 @@ fn comment_end(css: [u8], at: Size) -> Size? {
 
 // Returns the kind of the token that starts at `at`, and where it ends.
 fn scan_token(css: Str, at: Size) -> (Kind, Size) {
+  require at < css.size
+  claim at < result.1 <= css.size
+  claim if result.0 == :name { names.ends_name(css, result.1) }
+
   rest = css.bytes[at..]
   if rest.starts_with("/*") { return (:broken, css.size) }
   if rest.starts_with("<!--") { return (:html_comment_mark, at + 4) }
