@@ -41,6 +41,16 @@ export fn merge(css: Str, rows: [Rename]) -> Merged fails BadRename {
     result.css.bytes == rewriting.spliced(css, result.edits, 0, css.size)
   }
 
+  // Each edit replaces some spelling of a row's old name with that row's new name.
+  claim if succeeds {
+    every change in result.edits {
+      any row in rows {
+        rewriting.replaced_name(css, change) == row.old_name
+          and change.replacement == names.escape(row.new_name)
+      }
+    }
+  }
+
   // No edit stops in the middle of a name, as it would if it took `btn` from `btn-large`.
   claim if succeeds {
     every change in result.edits { names.ends_name(css, change.location.end) }

@@ -3,6 +3,7 @@
 import ./locations { Location, Locator }
 import ./names
 import ./renames { Table }
+import ./selectors
 import ./tokens { Run, Tokens }
 
 // One class name that was replaced. The location leaves out its dot.
@@ -10,8 +11,14 @@ pub data Edit { location: Location, replacement: Text }
 
 // `classes` has the indexes of the tokens that name classes.
 pub fn plan(classes: [Size], renames: Table, locator: Locator) -> List<Edit> {
+  proved require every at in classes { selectors.is_class_name(locator.tokens, at) }
   claim every change in result {
     any at in classes { replaces_token(change, locator.tokens, at) }
+  }
+
+  claim every change in result {
+    renames.new_name(replaced_name(locator.tokens.css, change)) is some(name)
+      and change.replacement == names.escape(name)
   }
 
   var edits = List<Edit>()
@@ -22,6 +29,10 @@ pub fn plan(classes: [Size], renames: Table, locator: Locator) -> List<Edit> {
   }
 
   edits
+}
+
+pub fn replaced_name(css: Str, change: Edit) -> Text {
+  names.unescape(css[change.location.start..change.location.end])
 }
 
 spec fn replaces_token(change: Edit, tokens: Tokens, at: Int) -> Bool {
