@@ -47,6 +47,7 @@ spec fn have_later_closers(items: [Token]) -> Bool {
 
 pub fn Tokens.new(css: Str) -> Tokens {
   claim result.css == css
+  claim terminates
 
   var items = List<Token>(), follows_space = false
   var at = if css.starts_with(byte_order_mark) { byte_order_mark.size } else { 0 }
