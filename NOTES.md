@@ -5,6 +5,7 @@
 - **Is a cascade layer an enclosing condition?** Taken as yes. Rules in different layers aren't compared, since the layers would decide between them, and not just importance and order.
 - **Is `red` set differently from `red !important`?** Taken as yes, since the merged class then overrides rules that used to override one of the old classes.
 - **Does one bad declaration make its rule unparsable?** Taken as no. A browser drops just `*zoom: 1` and keeps the rule, so the rule is renamed, and just the declaration is located.
+- **Is a rule that's nested in a list identical to each of its flat forms?** Taken as no. CSS reads `.btn, .link { &:hover {} }` as `:is(.btn, .link):hover`, whose specificity comes from the whole list, so it isn't compared with `.btn:hover`.
 
 ## Rules that must always hold
 1. Only whole class names in selectors change, and only as my table says.
@@ -13,3 +14,27 @@
 4. A rule that can't be parsed is copied untouched, and I'm told where it is.
 5. I hear of a conflict exactly when selectors that were different become identical, under the same conditions, and set a property differently.
 6. The winner that I'm told of is the one that importance, and then order, picks.
+
+## Other rules
+Renaming:
+- Names match by exact case, after escapes are read. A new name is escaped as it needs to be.
+- All rows apply at once, so `a` to `b` and `b` to `c` doesn't turn `a` into `c`, and two names can be swapped.
+- A table is refused if a name is empty, has whitespace or a NUL, or begins with a dot, or if a class gets two new names.
+- Repeats aren't tidied: `.a, .b` becomes `.btn, .btn`.
+- The selectors in `@scope (…) to (…)` are renamed. `[class~="a"]`, `@supports selector(.a)` and `::view-transition-old(.a)` aren't.
+- The text has to be UTF-8. A byte order mark is kept, and takes no column.
+
+Conflicts:
+- Selectors are identical whatever their whitespace, comments, escapes and quotes, the case of their element, attribute and pseudo-class names, and the order within a compound or an argument list. `.btn.btn` isn't `.btn`, since it's more specific.
+- A rule that's nested in one selector is identical to its flat form.
+- Conditions are compared by their tokens, in any order of nesting. `(min-width: 1px)` isn't `(width >= 1px)`.
+- A class that already had the new name competes like any other.
+- Each old selector is represented by the declaration that it used to get, so fallbacks and overrides that were already there aren't reported.
+- Values are compared by their tokens, ignoring the case of units, functions and hex colors. `red`, `RED` and `#f00` count as different.
+- `all` and the shorthands in src/shorthands.stet compete with the properties that they set. Their values aren't taken apart, so `margin: 0` is reported against `margin-top: 0`.
+- Prefixed and logical properties, such as `-webkit-transform` and `margin-inline`, don't compete with the plain and physical ones.
+
+What can't be parsed:
+- One invalid selector leaves its whole rule untouched, with the rules inside it, even if it's in a forgiving list such as `:is(…)`. So does a dot in the argument of an unknown pseudo-class.
+- An unknown at-rule, such as `@mixin`, is untouched and located. So is a rule that's still open where the text ends.
+- An unparsed rule takes no part in conflicts.
