@@ -13,6 +13,7 @@ pub data Entry {
   value: Text,  // In its canonical spelling.
 }
 
+// The losers are in the order of the text, so two verdicts on the same declarations are equal.
 pub data Verdict { winner: Entry, losers: List<Entry> }
 
 // Each old selector is represented by the declaration that it used to get, since any others were
@@ -51,7 +52,8 @@ pub fn judge(entries: [Entry]) -> Verdict {
     }
   }
 
-  losers = strongest.values().filter(entry => differs(entry, winner))
+  var losers = strongest.values().filter(entry => differs(entry, winner))
+  losers.sort_by(entry => (entry.declaration.run.start, entry.selector.start))
   Verdict { winner, losers }
 }
 

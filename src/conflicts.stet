@@ -41,11 +41,10 @@ pub data Reporter { tokens: read Tokens, locator: read Locator, rules: [Rule], e
 
 pub fn Reporter.describe(self, contest: Contest) -> Conflict {
   winner = contest.verdict.winner
-  var losers = contest.verdict.losers.map(entry => {
+  losers = contest.verdict.losers.map(entry => {
     Loser { contender: @contender(entry), lost_by: precedence(winner, entry) }
   })
 
-  losers.sort_by(loser => loser.contender.location.start)
   Conflict {
     selector: @rewritten(winner.selector),
     enclosing: @enclosing(winner.rule),

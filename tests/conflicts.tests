@@ -43,6 +43,14 @@ test "only what an old selector used to get can lose" {
     == [".btn top: .b 3 beats .a 2 by order"]
 }
 
+test "losers are in the order of the text, whichever selector came first" {
+  expect report(`.b { top: 0 } .a { top: 1 } .b { top: 2 } .c { top: 3 }`)
+    == [".btn top: .c 3 beats .a 1 by order, .b 2 by order"]
+
+  expect report(`.b { top: 0 } .a, .b { top: 1 } .c { top: 3 }`)
+    == [".btn top: .c 3 beats .a 1 by order, .b 1 by order"]
+}
+
 test "there's no conflict if the merge changes nothing for any selector" {
   css = each(
     `.a { top: 1 } .a { top: 2 }`,
@@ -98,6 +106,14 @@ test "a shorthand competes with the properties that it sets" {
 test "two of one shorthand make one conflict, unless all that they set is overridden" {
   expect report(`.a { gap: 1 } .b { gap: 2 }`) == [".btn gap: .b 2 beats .a 1 by order"]
   expect report(`.a { gap: 1 } .b { gap: 2 } .a, .b { row-gap: 3; column-gap: 4 }`) == []
+}
+
+test "an overridden longhand doesn't make its shorthand's conflict repeat" {
+  expect report(`.b { margin-top: 0 } .a { margin: 1 } .b { margin: 2 } .c { margin: 3 }`)
+    == [".btn margin: .c 3 beats .a 1 by order, .b 2 by order"]
+
+  expect report(`.b { margin-top: 0 } .a, .b { margin: 1 } .c { margin: 3 }`)
+    == [".btn margin: .c 3 beats .a 1 by order, .b 1 by order"]
 }
 
 test "`all` competes with everything that it resets" {
