@@ -28,6 +28,10 @@ test "how a selector is spelled doesn't matter" {
     (".a.x:hover", "*:HOVER.x.b"),
     (".a[type=x]", `.b[ TYPE = "x" ]`),
     (".a:before", ".b::before"),
+    (".a:AFTER", ".b::after"),
+    (".a:first-line", ".b::first-line"),
+    (".a:first-letter", ".b::first-letter"),
+    (".a:nth-child(even)", ".b:nth-child(2n)"),
     (":not(.x, .a)", ":not(.a, .b, .x)"),
     (":nth-child(odd of .a)", ":nth-child(2N + 1 of .b)"),
   )

@@ -19,6 +19,16 @@ test classes {
   "&.a, .b &"                                      => some("a b")
 }
 
+test "each pseudo-class that takes selectors has its classes found" {
+  absolute = "is where not matches any current past future host host-context slotted cue cue-region"
+  for name in "{absolute} global local".words() {
+    expect classes(":{name}(.a, p .b)") == "a b"
+    expect classes(":{name}(> .a)") is none
+  }
+
+  for name in "has deep v-deep".words() { expect classes(":{name}(.a, > .b)") == "a b" }
+}
+
 test "selectors that break the grammar are invalid" {
   expect classes(each("", ".a,", ",.a", ".a,,.b", "> .a", ".a >", ".a > > .b", ".a | b")) is none
   expect classes(each(".", ". a", "..a", ".1a", "#1", ".a*", "&-b", ".a/**/b", ".a(b)")) is none

@@ -23,6 +23,30 @@ test classes_of_valid {
   `@import url(a.no) layer(a.no); @-webkit-keyframes a { 0.5% { top: 0 } }` => some("")
 }
 
+test "each at-rule that holds rules has their classes found" {
+  for name in "media supports -moz-document starting-style container layer scope".words() {
+    expect classes_of_valid("@{name} " + `{ .a {} }`) == "a"
+  }
+}
+
+test "each at-rule that has no selectors is passed over, if it has its own form" {
+  statements = "charset import namespace custom-media"
+  for name in statements.words() {
+    expect classes_of_valid("@{name} " + `x.no; .a {}`) == "a"
+    expect skipped("@{name} " + `x {}`).starts_with("invalid_at_rule")
+  }
+
+  blocks = """
+    keyframes font-face page property viewport counter-style font-feature-values
+    font-palette-values color-profile position-try view-transition function
+    """
+
+  for name in blocks.words() {
+    expect classes_of_valid("@{name} " + `x.no { .no {} } .a {}`) == "a"
+    expect skipped("@{name} x;").starts_with("invalid_at_rule")
+  }
+}
+
 test "what can't be parsed is skipped, and the rules around it are parsed" {
   (reason, part) = each(
     ("invalid_selector", `.no, ..x { .no {} }`),
