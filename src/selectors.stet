@@ -209,6 +209,7 @@ fn classless(tokens: Tokens, run: Run) -> Text {
 fn attribute(tokens: Tokens, inside: Run) -> Text {
   var parser = Parser { tokens, pending: [], at: inside.start, end: inside.end }
   name = parser.qualified_name() else fail Invalid {}
+  if tokens.items[parser.at - 1].kind == :mark('*') { fail Invalid {} }
   if parser.peek() is none { return "[{name}]" }
 
   comparison = tokens.written(parser.at)

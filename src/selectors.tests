@@ -38,6 +38,11 @@ test "selectors that break the grammar are invalid" {
   expect classes(each(".a;", ".a|b", ".a)", "'a'", ".a @b", ":nth-child(2 of ..a)")) is none
 }
 
+test "an attribute's namespace may be a star, but not its name" {
+  expect classes(each(".a[*]", ".a[*=b]", ".a[x|*]", ".a[*|*]")) is none
+  expect classes(each(".a[*|b]", `.a[\*]`, ".a[b*=c]")) == "a"
+}
+
 test "a dot in an argument that may not be a selector is invalid" {
   expect classes(each(":unheard-of(.a)", ":lang(:is(.a))", ":nth-child(.a)")) is none
 }
