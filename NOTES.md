@@ -27,7 +27,7 @@ Renaming:
 Conflicts:
 - Selectors are identical whatever their whitespace, comments, escapes and quotes, the case of their element, attribute and pseudo-class names, and the order within a compound or an argument list. `.btn.btn` isn't `.btn`, since it's more specific.
 - A rule that's nested in one selector is identical to its flat form.
-- Conditions are compared by their tokens, in any order of nesting. `(min-width: 1px)` isn't `(width >= 1px)`.
+- Conditions are compared by their tokens, in any order of nesting. `(min-width: 1px)` isn't `(width >= 1px)`. The case of names and strings matters only in `@container` and `@document`, and in names such as `--Wide`.
 - A class that already had the new name competes like any other.
 - Each old selector is represented by the declaration that it used to get, so fallbacks and overrides that were already there aren't reported.
 - Values are compared by their tokens, ignoring the case of units, functions and hex colors. `red`, `RED` and `#f00` count as different.

@@ -106,6 +106,8 @@ test are_identical {
   "@media x => .a", "@supports x => .b"              => false
   "@media x => @media y => .a", "@media y => .b"     => false
   "@container X => .a", "@container x => .b"         => false
+  "@document url(X) => .a", "@document url(x) => .b" => false
+  "@document url(x) => .a", "@document URL(x) => .b" => true
   "@layer x => @layer y => .a", "@layer x.y => .b"   => true
   "@layer x.y => .a", "@layer y.x => .b"             => false
   "@layer => .a", "@layer => .b"                     => false

@@ -25,18 +25,19 @@ pub type Prelude =
   | anonymous_layer
   | scope(root: Selectors?, limit: Selectors?)
 
-type AtRule = query | container | layer | scope | statement | block_without_selectors
+// Case matters in a container's name and in a document's URL.
+type AtRule = query | query_with_case | layer | scope | statement | block_without_selectors
 
 table at_rule_named(name: Str) -> AtRule? {
-  "media" or "supports" or "document" or "starting-style" => :query
-  "container" => :container
-  "layer"     => :layer
-  "scope"     => :scope
+  "media" or "supports" or "starting-style" => :query
+  "container" or "document"                 => :query_with_case
+  "layer"                                   => :layer
+  "scope"                                   => :scope
   "charset" or "import" or "namespace" or "custom-media" => :statement
   "keyframes" or "font-face" or "page" or "property" or "viewport" => :block_without_selectors
   "counter-style" or "font-feature-values" or "font-palette-values" => :block_without_selectors
   "color-profile" or "position-try" or "view-transition" or "function" => :block_without_selectors
-  else        => none
+  else                                      => none
 }
 
 pub fn selector_list(tokens: Tokens, run: Run, is_relative: Bool) -> Selectors {
@@ -55,7 +56,7 @@ pub fn at_rule(tokens: Tokens, run: Run, has_block: Bool) -> Prelude? {
   rest = Run { start: run.start + 1, end: run.end }
   match kind {
     :query => :condition("{name} {spelling.canonical_ignoring_case(tokens, rest)}")
-    :container => :condition("{name} {spelling.canonical(tokens, rest)}")
+    :query_with_case => :condition("{name} {spelling.canonical(tokens, rest)}")
     :layer => layer(tokens, rest)
     :scope => scope(tokens, rest)
     :statement | :block_without_selectors => none
