@@ -9,8 +9,9 @@ const stroke = "width style color"
 // A row has a shorthand, a pattern for the names of what it sets, and the words that replace its
 // `*`. A shorthand may have several rows, and may name one from an earlier row.
 const rows: List<(Text, Text, Text)> = [
+  ("animation-range", "animation-range-*", ends),
   ("animation", "animation-*", "name duration timing-function delay iteration-count direction"),
-  ("animation", "animation-*", "fill-mode play-state timeline"),
+  ("animation", "animation-*", "fill-mode play-state timeline range"),
   ("background-position", "background-position-*", "x y"),
   ("background", "background-*", "color image position size repeat attachment origin clip"),
   ("border-top", "border-top-*", stroke),
@@ -26,16 +27,23 @@ const rows: List<(Text, Text, Text)> = [
   ("border-block-start", "border-block-start-*", stroke),
   ("border-block-end", "border-block-end-*", stroke),
   ("border-block", "border-block-*", ends),
+  ("border-block-width", "border-block-*-width", ends),
+  ("border-block-style", "border-block-*-style", ends),
+  ("border-block-color", "border-block-*-color", ends),
   ("border-inline-start", "border-inline-start-*", stroke),
   ("border-inline-end", "border-inline-end-*", stroke),
   ("border-inline", "border-inline-*", ends),
+  ("border-inline-width", "border-inline-*-width", ends),
+  ("border-inline-style", "border-inline-*-style", ends),
+  ("border-inline-color", "border-inline-*-color", ends),
   ("column-rule", "column-rule-*", stroke),
   ("columns", "column-*", "width count"),
   ("container", "container-*", "name type"),
   ("flex", "flex-*", "grow shrink basis"),
   ("flex-flow", "flex-*", "direction wrap"),
-  ("font-variant", "font-variant-*", "caps ligatures numeric east-asian alternates position"),
+  ("font-variant", "font-variant-*", "caps ligatures numeric east-asian alternates position emoji"),
   ("font", "font-*", "style variant weight stretch size family kerning feature-settings"),
+  ("font", "font-*", "size-adjust optical-sizing variation-settings language-override"),
   ("font", "*", "line-height"),
   ("gap", "*-gap", "row column"),
   ("grid-row", "grid-row-*", ends),
@@ -50,7 +58,8 @@ const rows: List<(Text, Text, Text)> = [
   ("margin", "margin-*", sides),
   ("margin-block", "margin-block-*", ends),
   ("margin-inline", "margin-inline-*", ends),
-  ("mask", "mask-*", "image mode position size repeat origin clip composite"),
+  ("mask-border", "mask-border-*", "source slice width outset repeat mode"),
+  ("mask", "mask-*", "image mode position size repeat origin clip composite border"),
   ("outline", "outline-*", stroke),
   ("overflow", "overflow-*", "x y"),
   ("overscroll-behavior", "overscroll-behavior-*", "x y"),
