@@ -32,7 +32,23 @@ pub type Table { new_names: Map<Text, Text> }
 
 pub fn Table.empty() -> Table { Table { new_names: Map() } }
 
+pub spec fn is_valid_table(rows: [Rename]) -> Bool {
+  every row in rows {
+    is_valid_name(row.old_name) and is_valid_name(row.new_name) and every other in rows {
+      other.old_name != row.old_name or other.new_name == row.new_name
+    }
+  }
+}
+
+spec fn is_valid_name(name: [u8]) -> Bool {
+  name.size > 0
+    and name[0] != '.'
+    and every byte in name { byte is not 0 | ' ' | '\t' | '\n' | '\r' | 0x0c }
+}
+
 pub fn Table.new(rows: [Rename]) -> Table {
+  claim succeeds == is_valid_table(rows)
+
   // Every row counts, and there's nothing in the table but the rows.
   claim if succeeds {
     every rename in rows { result.new_names.get(rename.old_name) == rename.new_name }
@@ -46,6 +62,10 @@ pub fn Table.new(rows: [Rename]) -> Table {
 
   var new_names = Map<Text, Text>()
   for row, rename in rows {
+    invariant every name, new_name in new_names {
+      any done in rows { done.old_name == name and done.new_name == new_name }
+    }
+
     if (flaw_in(rename.old_name) else flaw_in(rename.new_name)) is some(flaw) {
       fail BadRename { row, flaw }
     }
@@ -69,6 +89,8 @@ pub fn Table.new_name(self, class: Str) -> Str? {
 }
 
 fn flaw_in(name: Str) -> Flaw? {
+  claim (result is none) == is_valid_name(name)
+
   if name.is_empty() or name.has(0) or name.bytes.find_in(names.whitespace) is not none {
     return :not_a_class_name
   }

@@ -20,6 +20,16 @@ test "a name that can't be meant is refused, in either column" {
   expect table_of([("a", "b"), each((name, "x"), ("x", name))]) fails BadRename { row: 1, flaw }
 }
 
+test "a refusal says which row is bad, counting from 1, and why" {
+  (flaw, problem) = each(
+    (Flaw.not_a_class_name, "a class name can't be empty, or have whitespace or a NUL"),
+    (Flaw.leading_dot, "write a class name without its dot"),
+    (Flaw.contradiction, "an earlier row gives this class another name"),
+  )
+
+  expect "{BadRename { row: 2, flaw }}" == "row 3 of the renaming table: {problem}"
+}
+
 test "a class can't have two new names" {
   rows = [("a", each("a", "b")), ("x", "y"), ("a", "c")]
   expect table_of(rows) fails BadRename { row: 2, flaw: :contradiction }
