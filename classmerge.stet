@@ -53,6 +53,11 @@ export fn merge(css: Str, rows: [Rename]) -> Merged fails BadRename {
     }
   }
 
+  // Each edit begins just after a dot, so `btn` is never taken from `.big-btn` or `#btn`.
+  claim if succeeds {
+    every change in result.edits { rewriting.follows_dot(css, change) }
+  }
+
   // No edit stops in the middle of a name, as it would if it took `btn` from `btn-large`.
   claim if succeeds {
     every change in result.edits { names.ends_name(css, change.location.end) }

@@ -53,9 +53,10 @@ pub fn escape_end(css: Str, at: Size) -> Size {
   }
 }
 
-// No letter, digit, dash, underscore or character beyond ASCII comes next.
+// No letter, digit, dash, underscore, escape, NUL or character beyond ASCII comes next.
 pub spec fn ends_name(css: [u8], at: Int) -> Bool {
-  css.get(at) is not some('a'..='z' | 'A'..='Z' | '0'..='9' | '-' | '_' | 0x80..=0xff)
+  css.get(at) is not some('a'..='z' | 'A'..='Z' | '0'..='9' | '-' | '_' | 0 | 0x80..=0xff)
+    and (css.get(at) != '\\' or css.get(at + 1) is none | some('\n' | '\r' | 0x0c))
 }
 
 // Returns where the run of name characters and escapes ends that begins at `start`.

@@ -4,7 +4,7 @@ import ./locations { Location, Locator }
 import ./names
 import ./renames { Table }
 import ./selectors
-import ./tokens { Run, Tokens }
+import ./tokens { Run, Tokens, after_comments }
 
 // One class name that was replaced. The location leaves out its dot.
 pub data Edit { location: Location, replacement: Text }
@@ -33,6 +33,13 @@ pub fn plan(classes: [Size], renames: Table, locator: Locator) -> List<Edit> {
 
 pub fn replaced_name(css: Str, change: Edit) -> Text {
   names.unescape(css[change.location.start..change.location.end])
+}
+
+// A dot comes just before the edit, with nothing but comments between them.
+pub spec fn follows_dot(css: [u8], change: Edit) -> Bool {
+  any dot in 0..css.size {
+    css[dot] == '.' and after_comments(css, dot + 1) == change.location.start
+  }
 }
 
 spec fn replaces_token(change: Edit, tokens: Tokens, at: Int) -> Bool {

@@ -47,7 +47,7 @@ pub fn class_names(tokens: Tokens, run: Run) -> List<Size> {
   var found = List<Size>(), at = run.start
   while at < run.end {
     kind = tokens.items[at].kind
-    if kind == :mark('.') and tokens.kind(at + 1, run.end) == :name { found.push(at + 1) }
+    if kind == :mark('.') and tokens.adjacent_kind(at + 1, run.end) == :name { found.push(at + 1) }
     is_opaque = kind == :function and not argument_of(tokens, at).has_selectors
     at = if is_opaque { tokens.after(at) } else { at + 1 }
   }
@@ -59,6 +59,7 @@ pub spec fn is_class_name(tokens: Tokens, at: Int) -> Bool {
   0 < at < tokens.items.size
     and tokens.items[at - 1].kind == :mark('.')
     and tokens.items[at].kind == :name
+    and not tokens.items[at].follows_space
 }
 
 // What a pseudo-class or a pseudo-element has in its parentheses.
@@ -248,10 +249,7 @@ fn Parser.name(edit self) -> Text {
 fn Parser.peek(self) -> Kind? { @tokens.kind(@at, @end) }
 
 // Returns the kind of the token that's `ahead` of the next, unless whitespace comes before it.
-fn Parser.adjacent(self, ahead: Size) -> Kind? {
-  kind = try @tokens.kind(@at + ahead, @end)
-  if @tokens.items[@at + ahead].follows_space { none } else { kind }
-}
+fn Parser.adjacent(self, ahead: Size) -> Kind? { @tokens.adjacent_kind(@at + ahead, @end) }
 
 // Passes the next token, with all that it encloses, and returns its index.
 fn Parser.advance(edit self) -> Size { replace(edit @at, @tokens.after(@at)) }

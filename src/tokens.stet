@@ -27,16 +27,35 @@ pub data Run { start: Size, end: Size }
 pub type Tokens { pub readonly css: Str, pub readonly items: List<Token> }
   claim every token in @items { fits(token, @css) }
   claim are_in_order(@items)
+  claim mark_their_spaces(@items, @css)
   claim have_later_closers(@items)
 
 spec fn fits(token: Token, css: [u8]) -> Bool {
-  token.start < token.end <= css.size and (token.kind != :name or names.ends_name(css, token.end))
+  token.start < token.end <= css.size
+    and (token.kind != :name or names.ends_name(css, token.end))
+    and (token.kind != :mark('.') or (css[token.start] == '.' and token.end == token.start + 1))
 }
 
 spec fn are_in_order(items: [Token]) -> Bool {
   every later in 0..items.size {
     every earlier in 0..later { items[earlier].end <= items[later].start }
   }
+}
+
+// Only comments come between two tokens, unless the second says that it follows whitespace.
+spec fn mark_their_spaces(items: [Token], css: [u8]) -> Bool {
+  every at in 1..items.size {
+    items[at].follows_space or items[at].start == after_comments(css, items[at - 1].end)
+  }
+}
+
+// Where the comments end that come one after another from `at`.
+pub spec fn after_comments(css: [u8], at: Int) -> Int {
+  decreases max(css.size - at, 0)
+
+  if not appears_at(css, "/*", at) { return at }
+  length = css[at + 2..].find_bytes("*/") else return at
+  after_comments(css, at + 2 + length + 2)
 }
 
 spec fn have_later_closers(items: [Token]) -> Bool {
@@ -57,6 +76,10 @@ pub fn Tokens.new(css: Str) -> Tokens {
     }
 
     invariant are_in_order(items)
+    invariant mark_their_spaces(items, css)
+    invariant if not follows_space and items.last() is some(last) {
+      after_comments(css, last.end) == after_comments(css, at)
+    }
 
     if names.whitespace.has(css[at]) {
       at += 1
@@ -78,6 +101,12 @@ pub fn Tokens.new(css: Str) -> Tokens {
 // Returns the kind of the token at `at`, or none if that isn't before `end`.
 pub fn Tokens.kind(self, at: Size, end: Size) -> Kind? {
   if at < end { @items[at].kind } else { none }
+}
+
+// The same, but also none if whitespace comes before the token.
+pub fn Tokens.adjacent_kind(self, at: Size, end: Size) -> Kind? {
+  kind = try @kind(at, end)
+  if @items[at].follows_space { none } else { kind }
 }
 
 // Returns the index that follows a token, and all that it encloses if it's a bracket.
@@ -157,6 +186,8 @@ fn pair_brackets(edit items: [Token]) {
 
 // Returns none unless a comment starts at `at`, and is closed.
 fn comment_end(css: [u8], at: Size) -> Size? {
+  claim after_comments(css, at) == if result is some(end) { after_comments(css, end) } else { at }
+
   body = try css[at..].strip_prefix("/*")
   at + (try body.find_bytes("*/")) + "/**/".size
 }
@@ -166,6 +197,7 @@ fn scan_token(css: Str, at: Size) -> (Kind, Size) {
   require at < css.size
   claim at < result.1 <= css.size
   claim if result.0 == :name { names.ends_name(css, result.1) }
+  claim if result.0 == :mark('.') { css[at] == '.' and result.1 == at + 1 }
 
   rest = css.bytes[at..]
   if rest.starts_with("/*") { return (:broken, css.size) }
