@@ -29,6 +29,7 @@ pub type Tokens { pub readonly css: Str, pub readonly items: List<Token> }
   claim are_in_order(@items)
   claim mark_their_spaces(@items, @css)
   claim have_later_closers(@items)
+  claim are_nested(@items)
 
 spec fn fits(token: Token, css: [u8]) -> Bool {
   token.start < token.end <= css.size
@@ -62,6 +63,34 @@ spec fn have_later_closers(items: [Token]) -> Bool {
   every at, token in items {
     if token.closer is some(closer) { at < closer < items.size }
   }
+}
+
+// Whatever opens inside a pair of brackets is closed inside it.
+spec fn are_nested(items: [Token]) -> Bool {
+  every at, token in items {
+    if token.closer is some(closer) {
+      every inner in at + 1..closer { group_end(items, inner) <= closer }
+    }
+  }
+}
+
+// The index that follows a token, and all that it encloses if it's a bracket.
+pub spec fn group_end(items: [Token], at: Int) -> Int {
+  claim result > at
+
+  token = items.get(at) else return at + 1
+  if token.closer is some(closer) { return max(at, closer) + 1 }
+  if token.kind is :function | :mark('(' | '[' | '{') { items.size } else { at + 1 }
+}
+
+// The index of the first of `marks` in `start..end` that's outside any brackets, or else `end`.
+pub spec fn first_mark(items: [Token], start: Int, end: Int, marks: AsciiSet) -> Int {
+  decreases max(end - start, 0)
+  claim min(start, end) <= result <= end
+
+  if start >= end { return end }
+  if items.get(start)?.kind is some(:mark(mark)) and marks.has(mark) { return start }
+  first_mark(items, group_end(items, start), end, marks)
 }
 
 pub fn Tokens.new(css: Str) -> Tokens {
@@ -112,6 +141,7 @@ pub fn Tokens.adjacent_kind(self, at: Size, end: Size) -> Kind? {
 // Returns the index that follows a token, and all that it encloses if it's a bracket.
 pub fn Tokens.after(self, at: Size) -> Size {
   claim at < result <= @items.size
+  claim result == group_end(@items, at)
 
   token = @items[at]
   if token.closer is some(closer) { return closer + 1 }
@@ -121,9 +151,13 @@ pub fn Tokens.after(self, at: Size) -> Size {
 // Returns the index of the first of `marks` that's outside any brackets, or else the run's end.
 pub fn Tokens.find_mark(self, run: Run, marks: AsciiSet) -> Size {
   claim min(run.start, run.end) <= result <= run.end
+  claim result == first_mark(@items, run.start, run.end, marks)
 
   var at = run.start
   while at < run.end {
+    invariant first_mark(@items, at, run.end, marks)
+      == first_mark(@items, run.start, run.end, marks)
+
     if @items[at].kind is :mark(mark) and marks.has(mark) { return at }
     at = @after(at)
   }
@@ -167,13 +201,28 @@ table closing_kind(opener: Kind) -> Kind? {
 
 // As in a browser, a bracket can close only the innermost open one, and is otherwise a stray mark.
 fn pair_brackets(edit items: [Token]) {
-  proved require have_later_closers(items)
+  proved require every token in items { token.closer is none }
   claim have_later_closers(items)
+  claim are_nested(items)
   claim every at, token in items { token == Token { ..(old items)[at], closer: token.closer } }
 
   var open = List<Size>()
   for at in 0..items.size {
-    invariant every opener in open { opener < at }
+    invariant every opener in open { opener < at and items[opener].closer is none }
+    invariant every later in 0..open.size {
+      every earlier in 0..later { open[earlier] < open[later] }
+    }
+
+    invariant every rest in at..items.size { items[rest].closer is none }
+    invariant every done in 0..at { open.has(done) or group_end(items, done) <= at }
+    invariant every opener in open {
+      every done in 0..opener {
+        items[done].closer is none or group_end(items, done) <= opener
+      }
+    }
+
+    invariant have_later_closers(items)
+    invariant are_nested(items)
 
     if closing_kind(items[at].kind) is not none {
       open.push(at)
