@@ -26,7 +26,7 @@ pub type Prelude =
   | scope(root: Selectors?, limit: Selectors?)
 
 // Case matters in a container's name and in a document's URL.
-type AtRule = query | query_with_case | layer | scope | statement | block_without_selectors
+pub type AtRule = query | query_with_case | layer | scope | statement | block_without_selectors
 
 table at_rule_named(name: Str) -> AtRule? {
   "media" or "supports" or "starting-style" => :query
@@ -40,6 +40,10 @@ table at_rule_named(name: Str) -> AtRule? {
   else                                      => none
 }
 
+pub fn at_rule_kind(tokens: Tokens, keyword: Size) -> AtRule? {
+  at_rule_named(names.without_vendor(tokens.meaning(keyword).lower_ascii()))
+}
+
 pub fn selector_list(tokens: Tokens, run: Run, is_relative: Bool) -> Selectors {
   selectors.parse(tokens, run, is_relative) catch _ { fail Reason.invalid_selector }
 }
@@ -47,7 +51,7 @@ pub fn selector_list(tokens: Tokens, run: Run, is_relative: Bool) -> Selectors {
 // `run` begins with the at-keyword. Returns none for an at-rule that can't hold selectors.
 pub fn at_rule(tokens: Tokens, run: Run, has_block: Bool) -> Prelude? {
   name = tokens.meaning(run.start).lower_ascii()
-  kind = at_rule_named(names.without_vendor(name)) else fail Reason.unknown_at_rule
+  kind = at_rule_kind(tokens, run.start) else fail Reason.unknown_at_rule
 
   // This catches an `@import` that lacks its semicolon, and so swallows the next rule.
   if kind != :layer and has_block == (kind == :statement) { fail Reason.invalid_at_rule }

@@ -1,8 +1,9 @@
 // Parses selector lists. It checks their grammar, but accepts a pseudo-class of any name.
 
 import ./names
+import ./outline
 import ./spelling
-import ./tokens { Kind, Run, Tokens }
+import ./tokens { Kind, Run, Tokens, group_end }
 
 pub type Simple =
   | class(Text)
@@ -43,13 +44,27 @@ pub fn parse(tokens: Tokens, run: Run, is_relative: Bool) -> Selectors {
 // Returns the index of each token that's a class's name, in selectors that `parse` accepts.
 pub fn class_names(tokens: Tokens, run: Run) -> List<Size> {
   claim every at in result { run.start < at < run.end and is_class_name(tokens, at) }
+  claim every at in run.start..run.end {
+    result.has(at) == outline.is_class_after(tokens, run.start, at)
+  }
 
   var found = List<Size>(), at = run.start
   while at < run.end {
+    invariant every opener in run.start..at {
+      group_end(tokens.items, opener) <= at or argument_of(tokens, opener) != :transition
+    }
+
+    invariant every class in found {
+      class <= at and class < run.end and outline.is_class_after(tokens, run.start, class)
+    }
+
+    invariant every class in run.start..min(at + 1, run.end) {
+      if outline.is_class_after(tokens, run.start, class) { found.has(class) }
+    }
+
     kind = tokens.items[at].kind
     if kind == :mark('.') and tokens.adjacent_kind(at + 1, run.end) == :name { found.push(at + 1) }
-    is_opaque = kind == :function and not argument_of(tokens, at).has_selectors
-    at = if is_opaque { tokens.after(at) } else { at + 1 }
+    at = if argument_of(tokens, at) == :transition { tokens.after(at) } else { at + 1 }
   }
 
   found
@@ -63,16 +78,18 @@ pub spec fn is_class_name(tokens: Tokens, at: Int) -> Bool {
 }
 
 // What a pseudo-class or a pseudo-element has in its parentheses.
-table Argument       | has_selectors: Bool {
-  selectors          | true
-  relative_selectors | true
-  position           | true   // `2n+1`, and perhaps `of` and selectors.
-  transition         | false  // Here `.card` is a view-transition-class, and not an element's.
-  unknown            | false
-}
+pub type Argument =
+  | selectors
+  | relative_selectors
+  | position    // `2n+1`, and perhaps `of` and selectors.
+  | transition  // Here `.card` is a view-transition-class, and not an element's.
+  | unknown     // It may not have a dot.
 
-fn argument_of(tokens: Tokens, function: Size) -> Argument {
-  name = tokens.meaning(function).lower_ascii()
+// Returns none unless the token at `at` is a function.
+pub fn argument_of(tokens: Tokens, at: Size) -> Argument? {
+  if tokens.items[at].kind != :function { return none }
+
+  name = tokens.meaning(at).lower_ascii()
   match names.without_vendor(name) {
     "is" | "where" | "not" | "matches" | "any" | "current" | "past" | "future" => :selectors
     "host" | "host-context" | "slotted" | "cue" | "cue-region" | "global" | "local" => :selectors
@@ -162,15 +179,13 @@ fn Parser.simple(edit self) -> Simple {
 
 // Reads what follows the colons of a pseudo-class or a pseudo-element.
 fn Parser.pseudo(edit self) -> Simple {
-  kind = @adjacent(0)
-  if kind is not some(:name | :function) { fail Invalid {} }
+  if @adjacent(0) is not some(:name | :function) { fail Invalid {} }
 
   at = @advance()
   name = ":" + names.escape(names.fold_case(@tokens.meaning(at)))
-  if kind == :name { return :other(name) }
-
+  argument = argument_of(@tokens, at) else return :other(name)
   inside = @tokens.inside(at) else fail Invalid {}
-  match argument_of(@tokens, at) {
+  match argument {
     :selectors => @with_list(name, inside, is_relative: false)
     :relative_selectors => @with_list(name, inside, is_relative: true)
     :position => @position(name, inside)

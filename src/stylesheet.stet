@@ -1,10 +1,13 @@
 // Parses a stylesheet into rules and declarations. After something that it can't parse, it goes on
 // from where CSS Syntax Level 3 says that a browser does.
 
+part proofs/stylesheet
+
 import ./names
+import ./outline
 import ./preludes { Prelude, Reason }
 import ./selectors
-import ./tokens { Run, Tokens }
+import ./tokens { Run, Tokens, group_end }
 
 // `value` leaves out any `!important`.
 pub data Declaration { run: Run, property: Text, value: Run, is_important: Bool }
@@ -42,6 +45,10 @@ pub fn parse(tokens: Tokens) -> Stylesheet {
   claim every part in result.skipped { part.run.start < part.run.end <= tokens.items.size }
   claim skips_no_class(result)
 
+  // It finds just the classes that are in selectors, and all of them, outside what it skips.
+  claim every class in result.classes { outline.is_class(tokens, class) }
+  claim misses_no_class(tokens, result.classes, result.skipped, tokens.items.size)
+
   var sheet = Stylesheet {}, at = 0
   var blocks: List<Block> = [Block { rule: none, subject: none, end: tokens.items.size }]
   while at < tokens.items.size and blocks.last() is some(block) {
@@ -52,8 +59,16 @@ pub fn parse(tokens: Tokens) -> Stylesheet {
 
     invariant skips_no_class(sheet)
     invariant every open in blocks { open.end <= tokens.items.size }
+    invariant every class in sheet.classes { outline.is_class(tokens, class) }
+    invariant misses_no_class(tokens, sheet.classes, sheet.skipped, at)
+    invariant are_open_blocks(tokens, blocks)
+    invariant resumes_at(tokens, blocks[blocks.size - 1], at)
 
     if at >= block.end or is_filler(tokens, at, block) {
+      proof {
+        if at < block.end { passes_filler(tokens, block, at) }
+      }
+
       if at >= block.end { _ = blocks.pop() }
       at += 1
       continue
@@ -65,6 +80,7 @@ pub fn parse(tokens: Tokens) -> Stylesheet {
       end: if head.end < block.end { tokens.after(head.end) } else { head.end },
     }
 
+    proof passes_item(tokens, block, head, whole.end)
     at = whole.end
     item = parse_item(tokens, head, block) catch reason {
       sheet.skipped.push(Skipped { run: whole, reason })
@@ -77,7 +93,9 @@ pub fn parse(tokens: Tokens) -> Stylesheet {
         if has_selectors { sheet.classes.append(selectors.class_names(tokens, head)) }
         subject = if has_selectors { sheet.rules.size } else { block.subject }
         sheet.rules.push(Rule { parent: block.rule, subject, prelude, run: head })
-        blocks.push(Block { rule: sheet.rules.size - 1, subject, end: body.end })
+        inner = Block { rule: sheet.rules.size - 1, subject, end: body.end }
+        proof enters_rule(tokens, block, head, inner)
+        blocks.push(inner)
         at = body.start
       }
       :declaration(declaration) => {
@@ -97,14 +115,25 @@ pub spec fn skips_no_class(sheet: Stylesheet) -> Bool {
   }
 }
 
+pub spec fn misses_no_class(tokens: Tokens, classes: [Size], skipped: [Skipped], end: Int) -> Bool {
+  every at in 0..end {
+    if outline.is_class(tokens, at) {
+      classes.has(at) or any part in skipped { part.run.start <= at < part.run.end }
+    }
+  }
+}
+
 fn is_filler(tokens: Tokens, at: Size, block: Block) -> Bool {
   tokens.items[at].kind == if block.rule is none { :html_comment_mark } else { :mark(';') }
 }
 
-const semicolon_or_block = ascii_set(";\{")
+pub const semicolon_or_block = ascii_set(";\{")
 
 // An item's head is all that comes before its block or its semicolon.
 fn head_end(tokens: Tokens, start: Size, block: Block) -> Size {
+  proved require start < block.end <= tokens.items.size
+  claim result == outline.head_end(tokens, start, block.end, block.rule is not none)
+
   rest = Run { start, end: block.end }
   if block.rule is none and tokens.items[start].kind != :at_keyword {
     return tokens.find_mark(rest, "\{")
@@ -116,8 +145,19 @@ fn head_end(tokens: Tokens, start: Size, block: Block) -> Size {
 }
 
 fn parse_item(tokens: Tokens, head: Run, block: Block) -> Item {
+  proved require head.start <= head.end <= block.end <= tokens.items.size
   claim if succeeds and result is :rule(_, inside) {
     inside.start == head.end + 1 and inside.end <= tokens.items.size
+  }
+
+  claim if succeeds {
+    (result is :rule(_, _))
+      == (has_block(tokens, block, head) and outline.holds_rules(tokens, head.start))
+  }
+
+  claim if succeeds and result is :rule(parsed, inside) {
+    tokens.items[head.end].closer == inside.end
+      and (parsed is :style(_) | :scope(_, _)) == outline.has_selectors(tokens, head.start)
   }
 
   ending = tokens.kind(head.end, block.end)

@@ -69,7 +69,8 @@ spec fn have_later_closers(items: [Token]) -> Bool {
 spec fn are_nested(items: [Token]) -> Bool {
   every at, token in items {
     if token.closer is some(closer) {
-      every inner in at + 1..closer { group_end(items, inner) <= closer }
+      group_end(items, closer) == closer + 1
+        and every inner in at + 1..closer { group_end(items, inner) <= closer }
     }
   }
 }
@@ -142,6 +143,7 @@ pub fn Tokens.adjacent_kind(self, at: Size, end: Size) -> Kind? {
 pub fn Tokens.after(self, at: Size) -> Size {
   claim at < result <= @items.size
   claim result == group_end(@items, at)
+  claim every inner in at..result { group_end(@items, inner) <= result }
 
   token = @items[at]
   if token.closer is some(closer) { return closer + 1 }
