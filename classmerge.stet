@@ -6,6 +6,7 @@ import ./src/conflicts { Reporter }
 import ./src/contests
 import ./src/locations { Locator }
 import ./src/names
+import ./src/outline
 import ./src/preludes
 import ./src/renames { Table }
 import ./src/rewriting
@@ -61,6 +62,27 @@ export fn merge(css: Str, rows: [Rename]) -> Merged fails BadRename {
   // No edit stops in the middle of a name, as it would if it took `btn` from `btn-large`.
   claim if succeeds {
     every change in result.edits { names.ends_name(css, change.location.end) }
+  }
+
+  // Each edit is of a class in a selector.
+  claim if succeeds and Tokens(css) returns text {
+    every change in result.edits {
+      any at in 0..text.items.size {
+        outline.is_class(text, at) and rewriting.replaces_token(change, text, at)
+      }
+    }
+  }
+
+  // Each class in a selector that the table renames is edited, or is in a part that's reported.
+  claim if succeeds and Tokens(css) returns text {
+    every at, token in text.items {
+      if outline.is_class(text, at) and renames.is_renamed(rows, text.meaning(at)) {
+        (any change in result.edits { rewriting.replaces_token(change, text, at) })
+          or any part in result.unparsed {
+            part.location.start <= token.start and token.end <= part.location.end
+          }
+      }
+    }
   }
 
   // No edit touches what couldn't be parsed.

@@ -46,6 +46,10 @@ spec fn is_valid_name(name: [u8]) -> Bool {
     and every byte in name { byte is not 0 | ' ' | '\t' | '\n' | '\r' | 0x0c }
 }
 
+pub spec fn is_renamed(rows: [Rename], class: Str) -> Bool {
+  any row in rows { row.old_name == class and row.new_name != class }
+}
+
 pub fn Table.new(rows: [Rename]) -> Table {
   claim succeeds == is_valid_table(rows)
 

@@ -21,6 +21,12 @@ pub fn plan(classes: [Size], renames: Table, locator: Locator) -> List<Edit> {
       and change.replacement == names.escape(name)
   }
 
+  claim every at in classes {
+    if renames.new_name(locator.tokens.meaning(at)) is not none {
+      any change in result { replaces_token(change, locator.tokens, at) }
+    }
+  }
+
   var edits = List<Edit>()
   for at in classes {
     new_name = renames.new_name(locator.tokens.meaning(at)) else continue
@@ -42,7 +48,7 @@ pub spec fn follows_dot(css: [u8], change: Edit) -> Bool {
   }
 }
 
-spec fn replaces_token(change: Edit, tokens: Tokens, at: Int) -> Bool {
+pub spec fn replaces_token(change: Edit, tokens: Tokens, at: Int) -> Bool {
   tokens.items.get(at) is some(token)
     and change.location.start == token.start
     and change.location.end == token.end
