@@ -94,6 +94,20 @@ export fn merge(css: Str, rows: [Rename]) -> Merged fails BadRename {
     }
   }
 
+  // Each conflict has a loser, and its winner beats each loser in the way that's reported.
+  claim if succeeds {
+    every conflict in result.conflicts { conflicts.is_fairly_won(conflict) }
+  }
+
+  // Each side of a conflict is a declaration in the text, and is important just if that says so.
+  claim if succeeds and Tokens(css) returns text {
+    every conflict in result.conflicts { conflicts.quotes_the_text(conflict, text) }
+  }
+
+  claim if succeeds {
+    every conflict in result.conflicts { conflicts.has_losers_in_order(conflict) }
+  }
+
   new_names = Table(rows)
   source = Tokens(css)
   locator = Locator(source)

@@ -30,6 +30,8 @@ pub fn judge(entries: [Entry]) -> Verdict {
     entries.has(loser) and used_to_apply(loser, entries) and not sets_alike(loser, result.winner)
   }
 
+  claim are_in_text_order(result.losers)
+
   // No old selector gets something different without being reported.
   claim every entry in entries {
     if used_to_apply(entry, entries)
@@ -57,7 +59,13 @@ pub fn judge(entries: [Entry]) -> Verdict {
   Verdict { winner, losers }
 }
 
-spec fn outranks_or_ties(entry: Entry, other: Entry) -> Bool {
+pub spec fn are_in_text_order(entries: [Entry]) -> Bool {
+  every at in 1..entries.size {
+    entries[at - 1].declaration.run.start <= entries[at].declaration.run.start
+  }
+}
+
+pub spec fn outranks_or_ties(entry: Entry, other: Entry) -> Bool {
   (mine, theirs) = (entry.declaration, other.declaration)
   (mine.is_important and not theirs.is_important)
     or (mine.is_important == theirs.is_important and mine.run.start >= theirs.run.start)

@@ -4,7 +4,7 @@ import ./cascade { Entry }
 import ./contests { Contest }
 import ./locations { Location, Locator }
 import ./rewriting { Edit }
-import ./stylesheet { Rule }
+import ./stylesheet { Declaration, Rule }
 import ./tokens { Run, Tokens }
 
 // A declaration, and the selector that brings it into a conflict, as they were written.
@@ -37,9 +37,44 @@ pub data Conflict {
   losers: List<Loser>,
 }
 
+pub spec fn is_fairly_won(conflict: Conflict) -> Bool {
+  winner = conflict.winner
+  conflict.losers.size > 0 and every loser in conflict.losers {
+    other = loser.contender
+    match loser.lost_by {
+      :importance => winner.is_important and not other.is_important
+      :order => {
+        winner.is_important == other.is_important and other.location.start < winner.location.start
+      }
+    }
+  }
+}
+
+pub spec fn has_losers_in_order(conflict: Conflict) -> Bool {
+  conflict.losers.map(loser => loser.contender.location.start).is_sorted()
+}
+
+pub spec fn quotes_the_text(conflict: Conflict, tokens: Tokens) -> Bool {
+  is_quoted(conflict.winner, tokens)
+    and every loser in conflict.losers { is_quoted(loser.contender, tokens) }
+}
+
+spec fn is_quoted(contender: Contender, tokens: Tokens) -> Bool {
+  any declaration: Declaration {
+    stylesheet.is_written(declaration, tokens)
+      and contender.location.start == tokens.items[declaration.run.start].start
+      and contender.location.end == tokens.items[declaration.run.end - 1].end
+      and contender.is_important == declaration.is_important
+  }
+}
+
 pub data Reporter { tokens: read Tokens, locator: read Locator, rules: [Rule], edits: [Edit] }
 
 pub fn Reporter.describe(self, contest: Contest) -> Conflict {
+  proved require contests.is_decisive(contest.verdict, @tokens)
+  proved require identical(@locator.tokens, @tokens)
+  claim is_fairly_won(result) and quotes_the_text(result, @tokens) and has_losers_in_order(result)
+
   winner = contest.verdict.winner
   losers = contest.verdict.losers.map(entry => {
     Loser { contender: @contender(entry), lost_by: precedence(winner, entry) }
@@ -63,6 +98,10 @@ fn precedence(winner: Entry, loser: Entry) -> Precedence {
 }
 
 fn Reporter.contender(self, entry: Entry) -> Contender {
+  proved require stylesheet.is_written(entry.declaration, @tokens)
+  proved require identical(@locator.tokens, @tokens)
+  claim is_quoted(result, @tokens)
+
   Contender {
     selector: @tokens.text_of(entry.selector),
     selector_location: @locator.locate(entry.selector),

@@ -13,8 +13,23 @@ pub data Contest { property: Text, verdict: Verdict }
 // One selector that a rule's declarations apply to. `origin` is what it was before the merge.
 data Use { origin: Target, rule: Size, selector: Run }
 
+// It has a loser, all of its declarations are in the text, and the winner strictly outranks the
+// rest.
+pub spec fn is_decisive(verdict: Verdict, tokens: Tokens) -> Bool {
+  verdict.losers.size > 0
+    and cascade.are_in_text_order(verdict.losers)
+    and stylesheet.is_written(verdict.winner.declaration, tokens)
+    and every loser in verdict.losers {
+      stylesheet.is_written(loser.declaration, tokens)
+        and not cascade.outranks_or_ties(loser, verdict.winner)
+    }
+}
+
 // Returns the contests that some old selector loses, in the order of their winners.
 pub fn find(tokens: Tokens, rules: [Rule], renames: Table) -> List<Contest> {
+  proved require stylesheet.have_real_declarations(rules, tokens)
+  claim every contest in result { is_decisive(contest.verdict, tokens) }
+
   var contests = List<Contest>()
   for _, group in uses_by_target(rules, renames) {
     is_newly_identical = group.any(use => use.origin != group[0].origin)
@@ -51,11 +66,20 @@ fn target(identities: [Identity], rule: Size, subject: Size, position: Size) -> 
 // Shorthands meet once for each longhand that they share, so a contest that repeats one is left
 // out.
 fn contests_among(tokens: Tokens, rules: [Rule], group: [Use]) -> List<Contest> {
+  proved require stylesheet.have_real_declarations(rules, tokens)
+  claim every contest in result { is_decisive(contest.verdict, tokens) }
+
   var contests = Set<Contest>()
   for longhand, entries in entries_by_longhand(tokens, rules, group) {
+    invariant every contest in contests { is_decisive(contest.verdict, tokens) }
+
     verdict = cascade.judge(entries)
     if verdict.losers.is_empty() { continue }
 
+    prove every entry in entries { comes_from(entry, rules, tokens) }
+    prove comes_from(verdict.winner, rules, tokens)
+    prove every loser in verdict.losers { comes_from(loser, rules, tokens) }
+    prove is_decisive(verdict, tokens)
     declared = (verdict.losers + [verdict.winner]).map(entry => entry.declaration.property)
     contests.add(Contest { property: shorthands.narrowest(declared) else longhand, verdict })
   }
@@ -63,7 +87,17 @@ fn contests_among(tokens: Tokens, rules: [Rule], group: [Use]) -> List<Contest> 
   contests.keys()
 }
 
+spec fn comes_from(entry: Entry, rules: [Rule], tokens: Tokens) -> Bool {
+  entry.rule < rules.size
+    and rules[entry.rule].declarations.has(entry.declaration)
+    and entry.value == spelling.canonical(tokens, entry.declaration.value)
+}
+
 fn entries_by_longhand(tokens: Tokens, rules: [Rule], group: [Use]) -> Map<Text, List<Entry>> {
+  claim every _, listed in result {
+    every entry in listed { comes_from(entry, rules, tokens) }
+  }
+
   declarations = group.flat_map(use => rules[use.rule].declarations)
   rivals = Set.of(declarations.map(declaration => declaration.property)).keys()
   var entries = Map<Text, List<Entry>>()

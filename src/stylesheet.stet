@@ -12,6 +12,19 @@ import ./tokens { Run, Tokens, group_end }
 // `value` leaves out any `!important`.
 pub data Declaration { run: Run, property: Text, value: Run, is_important: Bool }
 
+// The declaration's tokens begin with a name and a colon, and end with `!important` just if it says
+// that it's important.
+pub spec fn is_written(declaration: Declaration, tokens: Tokens) -> Bool {
+  Run { start, end } = declaration.run
+  if not (start + 2 <= end <= tokens.items.size) { return false }
+
+  ends_in_important =
+    tokens.items[end - 2].kind == :mark('!') and tokens.is_word(end - 1, "important")
+  tokens.items[start].kind == :name
+    and tokens.items[start + 1].kind == :mark(':')
+    and declaration.is_important == ends_in_important
+}
+
 pub data Rule {
   parent: Size?,   // The index of the enclosing rule.
   subject: Size?,  // The index of the nearest style rule or scope, which may be this one.
@@ -48,6 +61,7 @@ pub fn parse(tokens: Tokens) -> Stylesheet {
   // It finds just the classes that are in selectors, and all of them, outside what it skips.
   claim every class in result.classes { outline.is_class(tokens, class) }
   claim misses_no_class(tokens, result.classes, result.skipped, tokens.items.size)
+  claim have_real_declarations(result.rules, tokens)
 
   var sheet = Stylesheet {}, at = 0
   var blocks: List<Block> = [Block { rule: none, subject: none, end: tokens.items.size }]
@@ -61,6 +75,11 @@ pub fn parse(tokens: Tokens) -> Stylesheet {
     invariant every open in blocks { open.end <= tokens.items.size }
     invariant every class in sheet.classes { outline.is_class(tokens, class) }
     invariant misses_no_class(tokens, sheet.classes, sheet.skipped, at)
+    invariant have_real_declarations(sheet.rules, tokens)
+    invariant every rule in sheet.rules {
+      every done in rule.declarations { done.run.start < at }
+    }
+
     invariant are_open_blocks(tokens, blocks)
     invariant resumes_at(tokens, blocks[blocks.size - 1], at)
 
@@ -123,6 +142,19 @@ pub spec fn misses_no_class(tokens: Tokens, classes: [Size], skipped: [Skipped],
   }
 }
 
+// Each declaration is in the text, and no other begins at the same place.
+pub spec fn have_real_declarations(rules: [Rule], tokens: Tokens) -> Bool {
+  every rule in rules {
+    every declaration in rule.declarations {
+      is_written(declaration, tokens) and every other_rule in rules {
+        every other in other_rule.declarations {
+          other.run.start != declaration.run.start or other == declaration
+        }
+      }
+    }
+  }
+}
+
 fn is_filler(tokens: Tokens, at: Size, block: Block) -> Bool {
   tokens.items[at].kind == if block.rule is none { :html_comment_mark } else { :mark(';') }
 }
@@ -158,6 +190,10 @@ fn parse_item(tokens: Tokens, head: Run, block: Block) -> Item {
   claim if succeeds and result is :rule(parsed, inside) {
     tokens.items[head.end].closer == inside.end
       and (parsed is :style(_) | :scope(_, _)) == outline.has_selectors(tokens, head.start)
+  }
+
+  claim if succeeds and result is :declaration(parsed) {
+    parsed.run == head and is_written(parsed, tokens)
   }
 
   ending = tokens.kind(head.end, block.end)
