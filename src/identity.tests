@@ -31,7 +31,7 @@ test "how a selector is spelled doesn't matter" {
     (".a:AFTER", ".b::after"),
     (".a:first-line", ".b::first-line"),
     (".a:first-letter", ".b::first-letter"),
-    (".a:nth-child(even)", ".b:nth-child(2n)"),
+    (".a:nth-child(EVEN)", ".b:nth-child(2n)"),
     (":not(.x, .a)", ":not(.a, .b, .x)"),
     (":nth-child(odd of .a)", ":nth-child(2N + 1 of .b)"),
   )
@@ -66,6 +66,11 @@ test "selectors that differ in meaning or specificity are different" {
     "::after:hover",
     ":x",
     "::x",
+    ":x(y)",
+    `:x\(y\)`,
+    ":nth-child(2)",
+    ":nth-child(3)",
+    "[a|=x]",
     "*",
     `\*`,
     "svg|a",
@@ -98,6 +103,10 @@ test "a nested selector is identical to its flat form" {
 
 test are_identical {
   ".y .a => .x &", ".x .y .a"                        => false
+  ".a => &&", ".b:is(.b)"                            => true
+  ".y .a => :not(&)", ":not(:is(.y .b))"             => true
+  ".a => @scope", ".b => @scope"                     => true
+  ".a => @scope", ".x => @scope"                     => false
   ".a, #x => i", ".a i"                              => false
   "@media (min-width:1px) => .a", "@MEDIA (MIN-WIDTH: 1px) => .b" => true
   "@media x => @supports y => .a", "@supports y => @media x => @media x => .b" => true

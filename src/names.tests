@@ -11,6 +11,8 @@ test unescape {
   `a\\b`       => `a\b`
   "a\\\nb"     => "ab"
   "a\\\r\nb"   => "ab"
+  "a\\\u{c}b"  => "ab"
+  `a\`         => `a\`
   `\0`         => "\u{fffd}"
   `\d800`      => "\u{fffd}"
   `\110000`    => "\u{fffd}"
@@ -26,6 +28,7 @@ test escape {
   "--"      => `\--`
   "--2"     => "--2"
   "a\u{1}"  => `a\1 `
+  "a\u{7f}" => `a\7f `
 }
 
 test starts_name {

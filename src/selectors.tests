@@ -9,6 +9,8 @@ fn classes(css: Str) -> Text? {
 test classes {
   "a.b.c > .d + .e ~ .f || .g .h, .i"              => some("b c d e f g h i")
   ".a>>>.b /deep/ .c"                              => some("a b c")
+  ".a||.b/deep/.c, p||.d"                          => some("a b c d")
+  ".a[b|=c s]"                                     => some("a")
   `.sm\:a .\62 .c`                                 => some("sm:a b c")
   "./**/a/* .b */.c"                               => some("a c")
   `#a\.b, a\.b, [class~=".a"], [ a |= b I ], [*|a], svg|a, *|*, |a` => some("")
@@ -36,6 +38,7 @@ test "selectors that break the grammar are invalid" {
   expect classes(each("[]", "[a", "[a=]", "[a=1]", "[a~ =b]", "[a=b c]", "[a=b.c]", "[a b]"))
     is none
   expect classes(each(".a;", ".a|b", ".a)", "'a'", ".a @b", ":nth-child(2 of ..a)")) is none
+  expect classes(each(":nth-child(2 of > .a)", ".a:lang('en\n)")) is none
 }
 
 test "an attribute's namespace may be a star, but not its name" {

@@ -20,6 +20,9 @@ test are_alike {
   "'a'", "a"                                 => false
   `a\ b`, "a b"                              => false
   `"a' 'b"`, "'a' 'b'"                       => false
+  "calc(1px - (2px))", "calc(1px -(2px))"    => false
+  "1 +", "1+"                                => true
+  `a\ f(1)`, "a f(1)"                        => false
   "1/**/px", "1px"                           => false
   "calc(1px + 2px)", "calc(1px+ 2px)"        => false
 }

@@ -59,6 +59,7 @@ test "what can't be parsed is skipped, and the rules around it are parsed" {
     ("invalid_at_rule", `@media print;`),
     ("invalid_at_rule", `@layer a, b { .no {} }`),
     ("invalid_at_rule", `@scope .no { .no {} }`),
+    ("invalid_at_rule", `@scope (.no) until (.no) {}`),
     ("invalid_at_rule", `@import url(a b);`),
     ("invalid_at_rule", `@font-face { src: url(x; } .no { top: calc(0px) }`),
   )
@@ -78,6 +79,8 @@ test "a bad declaration is skipped alone" {
 test skipped {
   `@media print { top: 0 }`        => "invalid_declaration top: 0"
   `.a { &-big { top: 0 } top: 0 }` => `invalid_selector &-big { top: 0 }`
+  `.a { border 1px solid }`        => "invalid_declaration border 1px solid"
+  `.a { #top: 0 }`                 => "invalid_declaration #top: 0"
   `.a { @extend .b }`              => "unknown_at_rule @extend .b"
 }
 

@@ -16,6 +16,9 @@ test split {
   `URL( a/*;\).png ) b`  => `URL( a/*;\).png )|b`
   `\75rl(a.b) c`         => `\75rl(a.b)|c`
   "url( 'a)' )"          => "url(|'a)'|)"
+  "-1E3.a -.5"           => "-1E3|.|a|-.5"
+  "1E+3"                 => "1E+3"
+  "a\u{c}b"              => "a|b"
   "<!--a -->"            => "<!--|a|-->"
   "\u{feff}é.b"          => "é|.|b"
 }
@@ -39,6 +42,11 @@ test first_token {
   "url(a"        => (:broken, "url(a")
   "'a"           => (:broken, "'a")
   "/* a"         => (:broken, "/* a")
+}
+
+test "a URL without quotes is broken by a quote, a bracket, a control or a lone backslash" {
+  url = "url(a{each("\"", "'", "(", "\u{1}", "\u{1f}", "\u{7f}", "\\\n")})"
+  expect Tokens(url).items.map(token => token.kind) == [:broken]
 }
 
 fn semicolon_index(css: Str) -> Size {
