@@ -52,6 +52,21 @@ test "edits and unparsed rules are located in the text that was passed in" {
   expect merged.unparsed == [Unparsed { location, reason: :invalid_selector }]
 }
 
+test "wherever the text is cut off, its whole rules are renamed and the rest is located" {
+  rule = each(
+    `.a[x|y~="\"" i]>:nth-child(2n + 1 of .a)::after{top:-1e+3px - url(x\)) !important}`,
+    `@scope (.a) to (.\61 ){/* .a */@media (x:1){&.a{--x:{#f'\a '}}}}`,
+  )
+
+  for end in 1..rule.size {
+    merged = merge(`.a{}` + rule[..end], buttons)
+    expect merged.css == `.btn{}` + rule[..end]
+    expect merged.unparsed.map(part => (part.location.start, part.reason)) == [(4, :unfinished)]
+  }
+
+  expect merge(rule, buttons).unparsed == []
+}
+
 test "a bad table is refused" {
   rows = [Rename { old_name: ".a", new_name: "b" }]
   expect merge("", rows) fails BadRename { row: 0, flaw: :leading_dot }

@@ -43,6 +43,8 @@ fn deeply_nested_rules() {
         numbered(|n| format!("@media (width:{n}px){{")),
         numbered(|n| format!("&.x{n}{{")),
         numbered(|_| "i,p{".to_string()),
+        // Written out flat, this selector would double at each level.
+        numbered(|_| "&&{".to_string()),
     ] {
         let closing = "}".repeat(COUNT);
         let css = format!("p{{{opening}.a{{top:1}}.b{{top:2}}{closing}}}");
