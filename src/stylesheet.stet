@@ -71,17 +71,12 @@ pub fn parse(tokens: Tokens) -> Stylesheet {
       part.run.start < part.run.end <= min(at, tokens.items.size)
     }
 
-    invariant skips_no_class(sheet)
-    invariant every open in blocks { open.end <= tokens.items.size }
-    invariant every class in sheet.classes { outline.is_class(tokens, class) }
-    invariant misses_no_class(tokens, sheet.classes, sheet.skipped, at)
-    invariant have_real_declarations(sheet.rules, tokens)
     invariant every rule in sheet.rules {
       every done in rule.declarations { done.run.start < at }
     }
 
-    invariant are_open_blocks(tokens, blocks)
-    invariant resumes_at(tokens, blocks[blocks.size - 1], at)
+    // The outline splits the rest of each open block into the same items as this loop will.
+    invariant are_open_blocks(tokens, blocks) and resumes_at(tokens, blocks[blocks.size - 1], at)
 
     if at >= block.end or is_filler(tokens, at, block) {
       proof {

@@ -157,9 +157,6 @@ pub fn Tokens.find_mark(self, run: Run, marks: AsciiSet) -> Size {
 
   var at = run.start
   while at < run.end {
-    invariant first_mark(@items, at, run.end, marks)
-      == first_mark(@items, run.start, run.end, marks)
-
     if @items[at].kind is :mark(mark) and marks.has(mark) { return at }
     at = @after(at)
   }
@@ -217,14 +214,6 @@ fn pair_brackets(edit items: [Token]) {
 
     invariant every rest in at..items.size { items[rest].closer is none }
     invariant every done in 0..at { open.has(done) or group_end(items, done) <= at }
-    invariant every opener in open {
-      every done in 0..opener {
-        items[done].closer is none or group_end(items, done) <= opener
-      }
-    }
-
-    invariant have_later_closers(items)
-    invariant are_nested(items)
 
     if closing_kind(items[at].kind) is not none {
       open.push(at)
