@@ -3,8 +3,10 @@
 
 import ./preludes { at_rule_kind }
 import ./selectors
-import ./stylesheet { semicolon_or_block }
 import ./tokens { Tokens, first_mark, group_end }
+
+// The parser has its own copy of this, so that a slip in one doesn't change the other.
+const semicolon_or_block = ascii_set(";\{")
 
 // The token at `at` is a class's name in a selector, whether or not that selector is valid.
 pub spec fn is_class(tokens: Tokens, at: Int) -> Bool {

@@ -154,7 +154,7 @@ fn is_filler(tokens: Tokens, at: Size, block: Block) -> Bool {
   tokens.items[at].kind == if block.rule is none { :html_comment_mark } else { :mark(';') }
 }
 
-pub const semicolon_or_block = ascii_set(";\{")
+const semicolon_or_block = ascii_set(";\{")
 
 // An item's head is all that comes before its block or its semicolon.
 fn head_end(tokens: Tokens, start: Size, block: Block) -> Size {
