@@ -44,6 +44,9 @@ export fn merge(css: Str, rows: [Rename]) -> Merged fails BadRename {
     result.css.bytes == rewriting.spliced(css, result.edits, 0, css.size)
   }
 
+  // The edits are in order and don't overlap, so making them neither drops nor repeats a byte.
+  claim if succeeds { rewriting.are_apart(result.edits) }
+
   // Each edit replaces some spelling of a row's old name with that row's new name.
   claim if succeeds {
     every change in result.edits {

@@ -66,10 +66,15 @@ spec fn between(css: [u8], start: Int, end: Int) -> [u8] {
   if 0 <= start <= end <= css.size { css[start..end] } else { [] }
 }
 
+pub spec fn are_apart(edits: [Edit]) -> Bool {
+  every at in 1..edits.size { edits[at - 1].location.end <= edits[at].location.start }
+}
+
 // Returns the text from `start` on, with the edits made.
 pub fn apply(css: Str, edits: [Edit], start: Size = 0) -> Text {
   require start <= css.size
   claim result.bytes == spliced(css, edits, start, css.size)
+  claim are_apart(edits)
 
   var rewritten = "", copied = start
   for at, change in edits {
