@@ -6,6 +6,7 @@
 - **Is `red` set differently from `red !important`?** Taken as yes, since the merged class then overrides rules that used to override one of the old classes.
 - **Does one bad declaration make its rule unparsable?** Taken as no. A browser drops just `*zoom: 1` and keeps the rule, so the rule is renamed, and just the declaration is located.
 - **Is a rule that's nested in a list identical to each of its flat forms?** Taken as no. CSS reads `.btn, .link { &:hover {} }` as `:is(.btn, .link):hover`, whose specificity comes from the whole list, so it isn't compared with `.btn:hover`.
+- **Is `&` always the same as its one parent, written out?** Taken as no in two places, where it's read as `:is(parent)`, as CSS defines it. One is a second `&` in a compound, so `.a { && {} }` isn't compared with `.a.a`, since the flat form doubles with each level of nesting. The other is a parent that has a combinator, anywhere but at the start of the whole selector, so `.x .a { :not(&) {} }` isn't compared with `:not(.x .a)`.
 
 ## Rules that must always hold
 1. Only whole class names in selectors change, and only as my table says.
@@ -22,14 +23,15 @@ Renaming:
 - A table is refused if a name is empty, has whitespace or a NUL, or begins with a dot, or if a class gets two new names.
 - Repeats aren't tidied: `.a, .b` becomes `.btn, .btn`.
 - The selectors in `@scope (…) to (…)` are renamed. `[class~="a"]`, `@supports selector(.a)` and `::view-transition-old(.a)` aren't.
-- The text has to be UTF-8. A byte order mark is kept, and takes no column.
+- The text has to be UTF-8. A byte order mark is kept, and takes no column. A line ends at LF, CR or CR LF.
 
 Conflicts:
 - Selectors are identical whatever their whitespace, comments, escapes and quotes, the case of their element, attribute and pseudo-class names, and the order within a compound or an argument list. `.btn.btn` isn't `.btn`, since it's more specific.
-- A rule that's nested in one selector is identical to its flat form.
+- A rule that's nested in one selector is identical to its flat form. The last open question says where that form has `:is(…)`.
 - Conditions are compared by their tokens, in any order of nesting. `(min-width: 1px)` isn't `(width >= 1px)`. The case of names and strings matters only in `@container` and `@document`, and in names such as `--Wide`.
 - A class that already had the new name competes like any other.
 - Each old selector is represented by the declaration that it used to get, so fallbacks and overrides that were already there aren't reported.
+- A conflict between shorthands is reported once, however many longhands it's over. Losers that share a declaration are in the order of their selectors.
 - Values are compared by their tokens, ignoring the case of units, functions and hex colors. `red`, `RED` and `#f00` count as different.
 - `all` and the shorthands in src/shorthands.stet compete with the properties that they set. Their values aren't taken apart, so `margin: 0` is reported against `margin-top: 0`.
 - Prefixed and logical properties, such as `-webkit-transform` and `margin-inline`, don't compete with the plain and physical ones.
