@@ -51,10 +51,15 @@ pub spec fn is_fairly_won(conflict: Conflict) -> Bool {
 }
 
 pub spec fn has_losers_in_order(conflict: Conflict) -> Bool {
-  conflict.losers.map(loser => loser.contender.location.start).is_sorted()
+  losers = conflict.losers
+  every at in 1..losers.size {
+    losers[at - 1].contender.location.start <= losers[at].contender.location.start
+  }
 }
 
 pub spec fn quotes_the_text(conflict: Conflict, tokens: Tokens) -> Bool {
+  opaque
+
   is_quoted(conflict.winner, tokens)
     and every loser in conflict.losers { is_quoted(loser.contender, tokens) }
 }

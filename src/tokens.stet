@@ -106,7 +106,6 @@ pub fn Tokens.new(css: Str) -> Tokens {
     }
 
     invariant are_in_order(items)
-    invariant mark_their_spaces(items, css)
     invariant if not follows_space and items.last() is some(last) {
       after_comments(css, last.end) == after_comments(css, at)
     }
