@@ -25,3 +25,71 @@ test "an at-rule that doesn't have its form is located" {
 
   expect is_located(rule)
 }
+
+fn is_parsed(css: Str) -> Bool { merge(css, buttons).unparsed.is_empty() }
+
+// Every text that's made of at most `count` of the pieces.
+fn texts_of(pieces: [Str], count: Size) -> List<Text> {
+  var texts: List<Text> = [""]
+  for _ in 0..count {
+    texts = [""] + texts.flat_map(text => pieces.map(piece => text + piece))
+  }
+
+  texts
+}
+
+// A valid use of each at-rule but the queries, in which CSS allows anything.
+const statements = """
+  @charset "utf-8"
+  @import url(x.css) layer(x.y) supports(selector(.x)) print
+  @namespace svg "x"
+  @custom-media --wide (width > 1.5em)
+  @layer x.y, z
+  """
+
+const blocks = """
+  @layer x.y
+  @scope (p) to (> i)
+  @-webkit-keyframes x
+  @font-face
+  @page x:first
+  @property --x
+  @-ms-viewport
+  @counter-style x
+  @font-feature-values "x.y", z
+  @font-palette-values --x
+  @color-profile --x
+  @position-try --x
+  @view-transition
+  @function --f(--x <length>: .5em) returns <length>
+  """
+
+test "a class that an at-rule runs into is never left behind without a report" {
+  for head in statements.lines() { expect is_parsed("{head};") }
+  for head in blocks.lines() { expect is_parsed(head + `{}`) }
+
+  selector = each(".a", "p.a", "> .a", ":is(p, .a)", "(.a)", "scope(.a)")
+  ending = each(";", `{}`, `{ p { top: 0 } }`)
+  for head in statements.lines() + blocks.lines() {
+    expect is_located("{head}\n{selector}{ending}")
+  }
+}
+
+test "layers are named by words with dots between them, and a block has at most one" {
+  for text in texts_of(["x", ".", ",", " "], 6) {
+    layers = text.split(',').list()
+    are_named = layers.all(layer => {
+      layer.trim().split('.').all(word => word != "" and not word.has(' '))
+    })
+
+    expect is_parsed("@layer {text};") == are_named
+    expect is_parsed("@layer {text}" + `{}`) == (text.is_blank() or are_named and layers.size == 1)
+  }
+}
+
+test "a scope's root may begin with a combinator just where a rule's selector may" {
+  (opening, closing) = each(("", ""), (`@media x {`, `}`), (`p {`, `}`), (`@scope (p) {`, `}`))
+  selector = each(".a", "> .a", "p, + .a")
+  expect is_parsed(opening + "@scope ({selector})" + `{}` + closing)
+    == is_parsed(opening + selector + `{}` + closing)
+}
