@@ -39,4 +39,5 @@ Conflicts:
 What can't be parsed:
 - One invalid selector leaves its whole rule untouched, with the rules inside it, even if it's in a forgiving list such as `:is(…)`. So does a dot in the argument of an unknown pseudo-class.
 - An unknown at-rule, such as `@mixin`, is untouched and located. So is a rule that's still open where the text ends.
+- So is a bad `@layer` or `@scope`, and an at-rule such as `@import` or `@font-face` that has a dot before its block or semicolon, where a class may be hiding. That includes `@import … scope(.a)`, but not a dot in `layer(…)` or `supports(…)`.
 - An unparsed rule takes no part in conflicts.

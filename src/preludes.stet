@@ -41,7 +41,9 @@ table at_rule_named(name: Str) -> AtRule? {
 }
 
 pub fn at_rule_kind(tokens: Tokens, keyword: Size) -> AtRule? {
-  at_rule_named(names.without_vendor(tokens.meaning(keyword).lower_ascii()))
+  name = tokens.meaning(keyword).lower_ascii()
+  plain = names.without_vendor(name)
+  at_rule_named(if plain is "keyframes" | "viewport" | "document" { plain } else { name })
 }
 
 pub fn selector_list(tokens: Tokens, run: Run, is_relative: Bool) -> Selectors {
@@ -49,48 +51,72 @@ pub fn selector_list(tokens: Tokens, run: Run, is_relative: Bool) -> Selectors {
 }
 
 // `run` begins with the at-keyword. Returns none for an at-rule that can't hold selectors.
-pub fn at_rule(tokens: Tokens, run: Run, has_block: Bool) -> Prelude? {
+pub fn at_rule(tokens: Tokens, run: Run, has_block: Bool, is_relative: Bool) -> Prelude? {
   name = tokens.meaning(run.start).lower_ascii()
   kind = at_rule_kind(tokens, run.start) else fail Reason.unknown_at_rule
 
   // This catches an `@import` that lacks its semicolon, and so swallows the next rule.
   if kind != :layer and has_block == (kind == :statement) { fail Reason.invalid_at_rule }
-  if not has_block { return none }
 
   rest = Run { start: run.start + 1, end: run.end }
   match kind {
     :query => :condition("{name} {spelling.canonical_ignoring_case(tokens, rest)}")
     :query_with_case => :condition("{name} {spelling.canonical(tokens, rest)}")
-    :layer => layer(tokens, rest)
-    :scope => scope(tokens, rest)
-    :statement | :block_without_selectors => none
+    :layer if has_block => {
+      if rest.start == rest.end { :anonymous_layer } else { :layer(layer_name(tokens, rest)) }
+    }
+    :layer => {
+      for part in tokens.split_at_commas(rest) { _ = layer_name(tokens, part) }
+      none
+    }
+    :scope => scope(tokens, rest, is_relative)
+    :statement | :block_without_selectors => {
+      if may_have_class(tokens, rest) { fail Reason.invalid_at_rule }
+      none
+    }
   }
 }
 
-fn layer(tokens: Tokens, run: Run) -> Prelude {
-  if run.start == run.end { return :anonymous_layer }
+// Whether there's a dot, other than in an `@import`'s layer or condition.
+fn may_have_class(tokens: Tokens, run: Run) -> Bool {
+  var at = run.start
+  while tokens.kind(at, run.end) is some(kind) {
+    if kind == :mark('.') { return true }
 
-  var parts = List<Text>(), at = run.start
-  while tokens.kind(at, run.end) == :name {
-    parts.push(tokens.meaning(at))
-    if at + 1 == run.end { return :layer(parts) }
-    if tokens.kind(at + 1, run.end) != :mark('.') { break }
-    at += 2
+    allows_dots = kind == :function and tokens.meaning(at).lower_ascii() is "layer" | "supports"
+    at = if allows_dots { tokens.after(at) } else { at + 1 }
   }
 
-  fail Reason.invalid_at_rule
+  false
 }
 
-// Parses `(root) to (limit)`, where either half may be left out.
-fn scope(tokens: Tokens, run: Run) -> Prelude {
+// Whitespace isn't allowed in a name, so `@layer base .btn {…}` has lost a semicolon.
+fn layer_name(tokens: Tokens, run: Run) -> List<Text> {
+  if tokens.kind(run.start, run.end) != :name { fail Reason.invalid_at_rule }
+
+  var parts: List<Text> = [tokens.meaning(run.start)]
+  for dot in run.start + 1..run.end by 2 {
+    if tokens.adjacent_kind(dot, run.end) != :mark('.')
+        or tokens.adjacent_kind(dot + 1, run.end) != :name {
+      fail Reason.invalid_at_rule
+    }
+
+    parts.push(tokens.meaning(dot + 1))
+  }
+
+  parts
+}
+
+// Parses `(root) to (limit)`, where either half may be left out. The limit is relative to the root.
+fn scope(tokens: Tokens, run: Run, is_relative: Bool) -> Prelude {
   var root: Selectors? = none, limit: Selectors? = none, at = run.start
   if tokens.kind(at, run.end) == :mark('(') {
-    root = scope_boundary(tokens, at)
+    root = scope_boundary(tokens, at, is_relative)
     at = tokens.after(at)
   }
 
   if tokens.kind(at + 1, run.end) == :mark('(') and tokens.is_word(at, "to") {
-    limit = scope_boundary(tokens, at + 1)
+    limit = scope_boundary(tokens, at + 1, is_relative: true)
     at = tokens.after(at + 1)
   }
 
@@ -98,6 +124,6 @@ fn scope(tokens: Tokens, run: Run) -> Prelude {
   :scope(root, limit)
 }
 
-fn scope_boundary(tokens: Tokens, opener: Size) -> Selectors {
-  selector_list(tokens, tokens.inside(opener) else fail Reason.unfinished, is_relative: true)
+fn scope_boundary(tokens: Tokens, opener: Size, is_relative: Bool) -> Selectors {
+  selector_list(tokens, tokens.inside(opener) else fail Reason.unfinished, is_relative)
 }

@@ -107,14 +107,7 @@ data PendingList { run: Run, is_relative: Bool }
 type Parser { tokens: read Tokens, pending: List<PendingList>, at: Size = 0, end: Size = 0 }
 
 fn Parser.list(edit self, list: PendingList) -> List<Selector> {
-  var selectors = List<Selector>(), start = list.run.start
-  while start <= list.run.end {
-    end = @tokens.find_mark(Run { start, end: list.run.end }, ",")
-    selectors.push(@selector(Run { start, end }, list.is_relative))
-    start = end + 1
-  }
-
-  selectors
+  @tokens.split_at_commas(list.run).map(run => @selector(run, list.is_relative))
 }
 
 fn Parser.selector(edit self, run: Run, is_relative: Bool) -> Selector {

@@ -196,10 +196,14 @@ fn parse_item(tokens: Tokens, head: Run, block: Block) -> Item {
 
   var body: Run? = none
   if ending == :mark('{') { body = tokens.inside(head.end) else fail Reason.unfinished }
-  if tokens.items[head.start].kind == :at_keyword { return parse_at_rule(tokens, head, body) }
+
+  is_relative = block.subject is not none
+  if tokens.items[head.start].kind == :at_keyword {
+    return parse_at_rule(tokens, head, body, is_relative)
+  }
 
   if body is some(inside) {
-    return :rule(:style(preludes.selector_list(tokens, head, block.subject is not none)), inside)
+    return :rule(:style(preludes.selector_list(tokens, head, is_relative)), inside)
   }
 
   if block.subject is none { fail Reason.invalid_declaration }
@@ -207,8 +211,8 @@ fn parse_item(tokens: Tokens, head: Run, block: Block) -> Item {
 }
 
 // A broken string or URL may have swallowed other rules, so it's reported wherever it is.
-fn parse_at_rule(tokens: Tokens, head: Run, body: Run?) -> Item {
-  prelude = preludes.at_rule(tokens, head, has_block: body is not none)
+fn parse_at_rule(tokens: Tokens, head: Run, body: Run?, is_relative: Bool) -> Item {
+  prelude = preludes.at_rule(tokens, head, has_block: body is not none, is_relative: is_relative)
   if has_broken_token(tokens, head) { fail Reason.invalid_at_rule }
 
   inside = body else return :without_selectors

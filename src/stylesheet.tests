@@ -32,7 +32,7 @@ test "each at-rule that holds rules has their classes found" {
 test "each at-rule that has no selectors is passed over, if it has its own form" {
   statements = "charset import namespace custom-media"
   for name in statements.words() {
-    expect classes_of_valid("@{name} " + `x.no; .a {}`) == "a"
+    expect classes_of_valid("@{name} " + `x; .a {}`) == "a"
     expect skipped("@{name} " + `x {}`).starts_with("invalid_at_rule")
   }
 
@@ -42,7 +42,7 @@ test "each at-rule that has no selectors is passed over, if it has its own form"
     """
 
   for name in blocks.words() {
-    expect classes_of_valid("@{name} " + `x.no { .no {} } .a {}`) == "a"
+    expect classes_of_valid("@{name} " + `x { .no {} } .a {}`) == "a"
     expect skipped("@{name} x;").starts_with("invalid_at_rule")
   }
 }

@@ -163,6 +163,18 @@ pub fn Tokens.find_mark(self, run: Run, marks: AsciiSet) -> Size {
   run.end
 }
 
+// Returns the parts between the commas that are outside any brackets. A part may be empty.
+pub fn Tokens.split_at_commas(self, run: Run) -> List<Run> {
+  var parts = List<Run>(), start = run.start
+  while start <= run.end {
+    end = @find_mark(Run { start, end: run.end }, ",")
+    parts.push(Run { start, end })
+    start = end + 1
+  }
+
+  parts
+}
+
 // Returns what the bracket at `at` encloses, or none if it's never closed.
 pub fn Tokens.inside(self, at: Size) -> Run? { Run { start: at + 1, end: try @items[at].closer } }
 
