@@ -32,13 +32,50 @@ test "each pseudo-class that takes selectors has its classes found" {
 }
 
 test "selectors that break the grammar are invalid" {
-  expect classes(each("", ".a,", ",.a", ".a,,.b", "> .a", ".a >", ".a > > .b", ".a | b")) is none
-  expect classes(each(".", ". a", "..a", ".1a", "#1", ".a*", "&-b", ".a/**/b", ".a(b)")) is none
-  expect classes(each(":", "a: b", ":::a", ": :a", ":is(.a", ":is(> .a)", ":not(.a,)")) is none
-  expect classes(each("[]", "[a", "[a=]", "[a=1]", "[a~ =b]", "[a=b c]", "[a=b.c]", "[a b]"))
-    is none
-  expect classes(each(".a;", ".a|b", ".a)", "'a'", ".a @b", ":nth-child(2 of ..a)")) is none
-  expect classes(each(":nth-child(2 of > .a)", ".a:lang('en\n)")) is none
+  list = each(
+    "",
+    ".a,",
+    ",.a",
+    ".a,,.b",
+    "> .a",
+    ".a >",
+    ".a > > .b",
+    ".a | b",
+    ".",
+    ". a",
+    "..a",
+    ".1a",
+    "#1",
+    ".a*",
+    "&-b",
+    ".a/**/b",
+    ".a(b)",
+    ":",
+    "a: b",
+    ":::a",
+    ": :a",
+    ":is(.a",
+    ":is(> .a)",
+    ":not(.a,)",
+    "[]",
+    "[a",
+    "[a=]",
+    "[a=1]",
+    "[a~ =b]",
+    "[a=b c]",
+    "[a=b.c]",
+    "[a b]",
+    ".a;",
+    ".a|b",
+    ".a)",
+    "'a'",
+    ".a @b",
+    ":nth-child(2 of ..a)",
+    ":nth-child(2 of > .a)",
+    ".a:lang('en\n)",
+  )
+
+  expect classes(list) is none
 }
 
 test "an attribute's namespace may be a star, but not its name" {
