@@ -123,3 +123,7 @@ test "`all` competes with everything that it resets" {
   expect report(`.a { all: revert } .b { all: unset }`)
     == [".btn all: .b unset beats .a revert by order"]
 }
+
+test "a position is the same however its formula is written" {
+  expect report(`.a:nth-child(n+2) { top: 1 } .b:nth-child(1n+2) { top: 2 }`).size == 1
+}

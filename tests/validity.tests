@@ -93,3 +93,17 @@ test "a scope's root may begin with a combinator just where a rule's selector ma
   expect is_parsed(opening + "@scope ({selector})" + `{}` + closing)
     == is_parsed(opening + selector + `{}` + closing)
 }
+
+test "a rule with a bad position or an empty argument is located, and wins nothing" {
+  pseudo = each(
+    ":nth-child(banana)",
+    ":nth-child(1 2)",
+    ":nth-child(2 of)",
+    ":nth-of-type(2 of p)",
+    ":not()",
+  )
+
+  rule = ".a, p{pseudo}" + `{ top: 2 }`
+  expect merge(`.btn { top: 1 }` + rule, buttons).conflicts == []
+  expect is_located(rule)
+}
