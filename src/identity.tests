@@ -126,3 +126,30 @@ test are_identical {
   "@scope (.a) => i", "@scope (.b) to (.x) => i"     => false
   ".x => @scope (.a) => i", ".y => @scope (.b) => i" => false
 }
+
+test "positions are identical just if their formulas have the same numbers" {
+  // Each row has the ways to write one formula.
+  rows = [
+    "odd,ODD,2n+1,+2N + 01,2n/**/+1",
+    "even,2n,2n+0,02n - 0",
+    `2n-1,2n -1,2n- 1,2n - 1,2\6e-1`,
+    "n,+n,+/**/n,1n,n-0",
+    "-n,-1n,-n+0",
+    "-n-1,-n- 1,-1n - 1",
+    "1,+1,01,0n+1,-0n+1",
+    "-1,0n-1",
+    "10,010",
+    "0,-0,0n",
+    "99999999999999999999",
+  ]
+
+  for at, row in rows {
+    for other_at, other_row in rows {
+      for first in row.split(',') {
+        for second in other_row.split(',') {
+          expect are_identical(":nth-child({first})", ":nth-child({second})") == (at == other_at)
+        }
+      }
+    }
+  }
+}

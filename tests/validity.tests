@@ -107,3 +107,40 @@ test "a rule with a bad position or an empty argument is located, and wins nothi
   expect merge(`.btn { top: 1 }` + rule, buttons).conflicts == []
   expect is_located(rule)
 }
+
+// Each form of An+B that CSS Syntax Level 3 allows, with 2 for any number.
+fn formulas() -> Set<Text> {
+  var allowed = Set<Text>()
+  for sign in ["", "+", "-"] {
+    allowed.add("{sign}2")
+    for step in ["{sign}n", "{sign}2n"] {
+      allowed.add(step)
+      for operator in ["+", " +", "+ ", " + ", "-", " -", "- ", " - "] {
+        allowed.add("{step}{operator}2")
+      }
+    }
+  }
+
+  allowed
+}
+
+test "a position is parsed just if it has one of the forms of An+B" {
+  allowed = formulas()
+  for text in texts_of(["n", "2", "+", "-", " "], 5) + allowed.keys() {
+    var form: Text = text.trim()
+    for _ in 0..3 { form = form.replace("22", "2").replace("  ", " ") }
+    expect is_parsed(":nth-child({text})" + `{}`) == allowed.has(form)
+  }
+}
+
+test "only a forgiving list may be empty, and only a child's position may have `of`" {
+  for name in "is where not has host host-context slotted cue nth-child".words() {
+    expect is_parsed(":{name}( )" + `{}`) == (name is "is" | "where")
+  }
+
+  for name in "child last-child of-type last-of-type col last-col".words() {
+    expect is_parsed(":nth-{name}(2)" + `{}`)
+    expect is_parsed(":nth-{name}(2 of p)" + `{}`) == name.ends_with("child")
+    expect is_located(":nth-{name}(2 of)" + `{}`)
+  }
+}
