@@ -26,7 +26,7 @@ Renaming:
 - The text has to be UTF-8. A byte order mark is kept, and takes no column. A line ends at LF, CR or CR LF.
 
 Conflicts:
-- Selectors are identical whatever their whitespace, comments, escapes and quotes, the case of their element, attribute and pseudo-class names, and the order within a compound or an argument list. `.btn.btn` isn't `.btn`, since it's more specific.
+- Selectors are identical whatever their whitespace, comments, escapes and quotes, the case of their element, attribute and pseudo-class names, how an `:nth-child()` formula is written, and the order within a compound or an argument list. `.btn.btn` isn't `.btn`, since it's more specific.
 - A rule that's nested in one selector is identical to its flat form. The last open question says where that form has `:is(…)`.
 - Conditions are compared by their tokens, in any order of nesting. `(min-width: 1px)` isn't `(width >= 1px)`. The case of names and strings matters only in `@container` and `@document`, and in names such as `--Wide`.
 - A class that already had the new name competes like any other.

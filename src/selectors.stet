@@ -1,5 +1,6 @@
 // Parses selector lists. It checks their grammar, but accepts a pseudo-class of any name.
 
+import ./formulas
 import ./names
 import ./outline
 import ./spelling
@@ -188,7 +189,7 @@ fn Parser.pseudo(edit self) -> Simple {
 }
 
 fn Parser.with_list(edit self, name: Str, run: Run, is_relative: Bool) -> Simple {
-  if run.start == run.end { return :other("{name}()") }
+  if run.start == run.end and name is ":is" | ":where" { return :other("{name}()") }
 
   @pending.push(PendingList { run, is_relative })
   :with_list(name, @pending.size - 1)
@@ -198,10 +199,10 @@ fn Parser.position(edit self, name: Str, inside: Run) -> Simple {
   var of = inside.start
   while of < inside.end and not @tokens.is_word(of, "of") { of += 1 }
 
-  formula = classless(@tokens, Run { start: inside.start, end: of }).lower_ascii().replace(" ", "")
-  with_formula = "{name}({formula.replace("odd", "2n+1").replace("even", "2n")})"
-  if of == inside.end { return :other(with_formula) }
-  @with_list(with_formula, Run { start: of + 1, end: inside.end }, is_relative: false)
+  formula = formulas.canonical(@tokens, Run { start: inside.start, end: of }) else fail Invalid {}
+  if of == inside.end { return :other("{name}({formula})") }
+  if name is not ":nth-child" | ":nth-last-child" { fail Invalid {} }
+  @with_list("{name}({formula})", Run { start: of + 1, end: inside.end }, is_relative: false)
 }
 
 // Spells an argument that isn't known to hold selectors. If it has a dot, then either renaming what
