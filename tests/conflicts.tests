@@ -127,3 +127,9 @@ test "`all` competes with everything that it resets" {
 test "a position is the same however its formula is written" {
   expect report(`.a:nth-child(n+2) { top: 1 } .b:nth-child(1n+2) { top: 2 }`).size == 1
 }
+
+test "an escape in a value neither hides a conflict nor makes one" {
+  expect report(`.a { top: 1\30 px } .b { top: 10px }`).size == 1
+  expect report(`.a { mask: url(a\ ) } .b { mask: url(a\\) }`).size == 1
+  expect report(`.a { mask: element(#\67) } .b { mask: element(#g) }`) == []
+}
