@@ -31,3 +31,31 @@ test "a media query ignores case, except in custom names" {
   tokens = Tokens("SCREEN and (--Wide)")
   expect canonical_ignoring_case(tokens, whole(tokens)) == "screen and ( --Wide )"
 }
+
+// Each form of token that can hold a name or text, with `$` for one of its characters.
+const forms = `$ x$ $x $( @x$ #x$ 1$ 1$3 1x$ '$' url($) url($x)`
+
+test "tokens are alike just if they have the same form and characters, however those are escaped" {
+  var seen = Set<Text>()
+  for form in forms.words() {
+    for character in ` \%.'()+-0eg`.chars {
+      code = Int(character).hex(6)
+      var escapes: List<Text> = ["\\{code}", "\\{code} "]
+      if character.to_digit(16) is none { escapes.push("\\{character}") }
+      if character == 'g' { escapes.push("g") }
+
+      first = Tokens(form.replace("$", escapes[0]))
+      for escape in escapes { expect are_alike(first.css, form.replace("$", escape)) }
+
+      spelled = canonical(first, whole(first))
+      expect not seen.has(spelled)
+      seen.add(spelled)
+    }
+  }
+
+  // An escape never stands for syntax.
+  for plain in ["1%", "10", "1.3", "1e3", "1x 3", "1x (", "0", "+", "("] {
+    tokens = Tokens(plain)
+    expect not seen.has(canonical(tokens, whole(tokens)))
+  }
+}
