@@ -25,13 +25,26 @@ fn word(tokens: Tokens, at: Size, end: Size) -> Text {
     :name => names.escape(meaning)
     :function => "{names.escape(names.fold_case(meaning))}("
     :hash if meaning.parse_digits(16) is not none => "#{meaning.lower_ascii()}"
+    :hash => "#{names.escape(meaning)}"
+    :at_keyword => "@{names.escape(meaning)}"
     :string => quoted(tokens, at)
     :url => "url( {quoted(tokens, at)} )"
-    :number => meaning.lower_ascii()
+    :number => number(tokens, at)
     // `calc(1px + 2px)` is a sum, but `calc(1px+ 2px)` is a mistake.
     :mark('+' | '-') if is_between_spaces(tokens, at, end) => " {meaning} "
-    :hash | :at_keyword | :html_comment_mark | :broken | :mark(_) => tokens.written(at)
+    :html_comment_mark | :broken | :mark(_) => tokens.written(at)
   }
+}
+
+fn number(tokens: Tokens, at: Size) -> Text {
+  (amount, unit) = tokens.number_and_unit(at)
+  amount.lower_ascii() + if unit is "" | "%" { unit } else { named_unit(unit) }
+}
+
+// A first `e` is escaped, so that the unit `e3` doesn't look like an exponent.
+fn named_unit(written: Str) -> Text {
+  unit = names.escape(names.unescape(written).lower_ascii())
+  if unit.strip_prefix("e") is some(rest) { `\65 ` + rest } else { unit }
 }
 
 fn is_between_spaces(tokens: Tokens, at: Size, end: Size) -> Bool {

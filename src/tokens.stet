@@ -192,9 +192,27 @@ pub fn Tokens.meaning(self, at: Size) -> Text {
     :function => written[..written.size - 1]
     :at_keyword | :hash => written[1..]
     :string => written[1..written.size - 1]
-    :url => written[written.bytes.find_or_end('(') + 1..written.size - 1].trim()
+    :url => without_padding(written[written.bytes.find_or_end('(') + 1..written.size - 1])
     :name | :number | :html_comment_mark | :broken | :mark(_) => written
   })
+}
+
+// An escaped space at the end of a URL is part of it.
+fn without_padding(padded: Str) -> Str {
+  url = padded.trim_start_chars(names.whitespace)
+  var end = 0
+  while end < url.size and not names.whitespace.has(url[end]) {
+    end = if names.starts_escape(url, end) { names.escape_end(url, end) } else { end + 1 }
+  }
+
+  url[..end]
+}
+
+// Splits a number token, as it's written, before any unit or percent sign.
+pub fn Tokens.number_and_unit(self, at: Size) -> (Str, Str) {
+  written = @written(at)
+  end = number_end(written, 0) else panic("the token is a number")
+  (written[..end], written[end..])
 }
 
 // Whether the token at `at` is one of CSS's own words, in any case.
