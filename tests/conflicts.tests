@@ -133,3 +133,17 @@ test "an escape in a value neither hides a conflict nor makes one" {
   expect report(`.a { mask: url(a\ ) } .b { mask: url(a\\) }`).size == 1
   expect report(`.a { mask: element(#\67) } .b { mask: element(#g) }`) == []
 }
+
+test "a property competes with its older name" {
+  expect report(`.a { word-wrap: normal } .b { overflow-wrap: anywhere }`)
+    == [".btn word-wrap: .b anywhere beats .a normal by order"]
+
+  expect report(`.a { grid-gap: 1 } .b { row-gap: 2 }`)
+    == [".btn row-gap: .b 2 beats .a 1 by order"]
+  expect report(`.a { grid-gap: 1 } .b { gap: 1 }`) == []
+}
+
+test "older and rarer shorthands compete too" {
+  expect report(`.a { page-break-after: always } .b { break-after: avoid }`).size == 1
+  expect report(`.a { scroll-margin-block: 0 } .b { scroll-margin-block-end: 1px }`).size == 1
+}
