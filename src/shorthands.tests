@@ -9,6 +9,7 @@ expect longhands("color", []) == ["color"]
 // What each shorthand sets in CSS, with every name written out. A shorthand may have several lines,
 // and a name on the right may be another shorthand.
 const definitions = """
+  -webkit-text-stroke: -webkit-text-stroke-width -webkit-text-stroke-color
   animation: animation-name animation-duration animation-timing-function animation-delay
   animation: animation-iteration-count animation-direction animation-fill-mode
   animation: animation-play-state animation-timeline animation-range
@@ -40,14 +41,18 @@ const definitions = """
   border-style: border-top-style border-right-style border-bottom-style border-left-style
   border-top: border-top-width border-top-style border-top-color
   border-width: border-top-width border-right-width border-bottom-width border-left-width
+  caret: caret-color caret-animation caret-shape
   column-rule: column-rule-width column-rule-style column-rule-color
   columns: column-width column-count
+  contain-intrinsic-size: contain-intrinsic-width contain-intrinsic-height
   container: container-name container-type
   flex: flex-grow flex-shrink flex-basis
   flex-flow: flex-direction flex-wrap
-  font: font-style font-variant font-weight font-stretch font-size line-height font-family
+  font: font-style font-variant font-weight font-width font-size line-height font-family
   font: font-kerning font-feature-settings font-size-adjust font-optical-sizing
   font: font-variation-settings font-language-override
+  font-synthesis: font-synthesis-weight font-synthesis-style font-synthesis-small-caps
+  font-synthesis: font-synthesis-position
   font-variant: font-variant-caps font-variant-ligatures font-variant-numeric font-variant-emoji
   font-variant: font-variant-east-asian font-variant-alternates font-variant-position
   gap: row-gap column-gap
@@ -63,27 +68,40 @@ const definitions = """
   margin: margin-top margin-right margin-bottom margin-left
   margin-block: margin-block-start margin-block-end
   margin-inline: margin-inline-start margin-inline-end
+  marker: marker-start marker-mid marker-end
   mask: mask-image mask-mode mask-position mask-size mask-repeat mask-origin mask-clip
   mask: mask-composite mask-border
   mask-border: mask-border-source mask-border-slice mask-border-width mask-border-outset
   mask-border: mask-border-repeat mask-border-mode
+  offset: offset-position offset-path offset-distance offset-rotate offset-anchor
   outline: outline-width outline-style outline-color
   overflow: overflow-x overflow-y
   overscroll-behavior: overscroll-behavior-x overscroll-behavior-y
   padding: padding-top padding-right padding-bottom padding-left
   padding-block: padding-block-start padding-block-end
   padding-inline: padding-inline-start padding-inline-end
+  page-break-after: break-after
+  page-break-before: break-before
+  page-break-inside: break-inside
   place-content: align-content justify-content
   place-items: align-items justify-items
   place-self: align-self justify-self
+  position-try: position-try-order position-try-fallbacks
   scroll-margin: scroll-margin-top scroll-margin-right scroll-margin-bottom scroll-margin-left
+  scroll-margin-block: scroll-margin-block-start scroll-margin-block-end
+  scroll-margin-inline: scroll-margin-inline-start scroll-margin-inline-end
   scroll-padding: scroll-padding-top scroll-padding-right scroll-padding-bottom scroll-padding-left
+  scroll-padding-block: scroll-padding-block-start scroll-padding-block-end
+  scroll-padding-inline: scroll-padding-inline-start scroll-padding-inline-end
+  scroll-timeline: scroll-timeline-name scroll-timeline-axis
+  text-box: text-box-trim text-box-edge
   text-decoration: text-decoration-line text-decoration-style text-decoration-color
   text-decoration: text-decoration-thickness
   text-emphasis: text-emphasis-style text-emphasis-color
   text-wrap: text-wrap-mode text-wrap-style
   transition: transition-property transition-duration transition-timing-function transition-delay
   transition: transition-behavior
+  view-timeline: view-timeline-name view-timeline-axis view-timeline-inset
   white-space: white-space-collapse text-wrap-mode
   """
 
@@ -108,4 +126,14 @@ test "each shorthand sets just what CSS says that it does" {
 test "`all` sets everything but custom properties and the direction of text" {
   expect longhands("all", ["gap", "--x", "direction", "unicode-bidi", "-webkit-x"])
     == ["row-gap", "column-gap", "-webkit-x"]
+}
+
+test "a shorthand for the four sides has one for each logical axis too" {
+  direction = each("block", "inline")
+  for shorthand, parts in expansions {
+    if parts.size != 4 or not parts.any(part => part.ends_with("top")) { continue }
+
+    axis = "{shorthand}-{direction}"
+    expect longhands(axis, []) == ["{axis}-start", "{axis}-end"]
+  }
 }

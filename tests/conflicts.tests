@@ -147,3 +147,24 @@ test "older and rarer shorthands compete too" {
   expect report(`.a { page-break-after: always } .b { break-after: avoid }`).size == 1
   expect report(`.a { scroll-margin-block: 0 } .b { scroll-margin-block-end: 1px }`).size == 1
 }
+
+test "writing a property by its older name never changes who wins and loses" {
+  (older, standard) = each(
+    ("word-wrap", "overflow-wrap"),
+    ("grid-gap", "gap"),
+    ("grid-row-gap", "row-gap"),
+    ("grid-column-gap", "column-gap"),
+    ("font-stretch", "font-width"),
+    ("color-adjust", "print-color-adjust"),
+  )
+
+  rival = each(older, standard, "all", "font", "gap", "row-gap", "top")
+  css = each(`.a { $: 1 } .b { #: 1 }`, `.a { #: 1 } .b { $: 2 }`, `.a { $: 1; #: 2 } .b { #: 2 }`)
+  outcomes = [older, standard].map(name => {
+    conflicts_in(css.replace("$", name).replace("#", rival)).map(conflict => {
+      (side(conflict.winner), conflict.losers.map(loser => side(loser.contender)))
+    })
+  })
+
+  expect outcomes[0] == outcomes[1]
+}
