@@ -34,6 +34,7 @@ Conflicts:
 - A conflict between shorthands is reported once, however many longhands it's over. Losers that share a declaration are in the order of their selectors.
 - Values are compared by their tokens, ignoring the case of units, functions and hex colors. `red`, `RED` and `#f00` count as different.
 - `all` and the shorthands in src/shorthands.stet compete with the properties that they set. Their values aren't taken apart, so `margin: 0` is reported against `margin-top: 0`.
+- An older name, such as `word-wrap` or `grid-gap`, is the same property as the standard one.
 - Prefixed and logical properties, such as `-webkit-transform` and `margin-inline`, don't compete with the plain and physical ones.
 
 What can't be parsed:

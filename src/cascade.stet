@@ -10,7 +10,8 @@ pub data Entry {
   rule: Size,
   selector: Run,
   declaration: Declaration,
-  value: Text,  // In its canonical spelling.
+  property: Text,  // By its standard name.
+  value: Text,     // In its canonical spelling.
 }
 
 // The losers are in the order of the text, so two verdicts on the same declarations are equal.
@@ -78,7 +79,7 @@ spec fn used_to_apply(entry: Entry, entries: [Entry]) -> Bool {
 }
 
 spec fn sets_alike(entry: Entry, other: Entry) -> Bool {
-  entry.declaration.property == other.declaration.property
+  entry.property == other.property
     and entry.value == other.value
     and entry.declaration.is_important == other.declaration.is_important
 }
@@ -98,8 +99,7 @@ fn beats(entry: Entry, other: Entry) -> Bool {
 
 // A shorthand's value isn't taken apart, so it counts as different from any other property's.
 fn differs(entry: Entry, other: Entry) -> Bool {
-  (mine, theirs) = (entry.declaration, other.declaration)
-  mine.property != theirs.property
+  entry.property != other.property
     or entry.value != other.value
-    or mine.is_important != theirs.is_important
+    or entry.declaration.is_important != other.declaration.is_important
 }

@@ -90,6 +90,7 @@ fn contests_among(tokens: Tokens, rules: [Rule], group: [Use]) -> List<Contest> 
 spec fn comes_from(entry: Entry, rules: [Rule], tokens: Tokens) -> Bool {
   entry.rule < rules.size
     and rules[entry.rule].declarations.has(entry.declaration)
+    and entry.property == shorthands.standard_name(entry.declaration.property)
     and entry.value == spelling.canonical(tokens, entry.declaration.value)
 }
 
@@ -109,6 +110,7 @@ fn entries_by_longhand(tokens: Tokens, rules: [Rule], group: [Use]) -> Map<Text,
         rule: use.rule,
         selector: use.selector,
         declaration,
+        property: shorthands.standard_name(declaration.property),
         value,
       }
 

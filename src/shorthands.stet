@@ -9,6 +9,7 @@ const stroke = "width style color"
 // A row has a shorthand, a pattern for the names of what it sets, and the words that replace its
 // `*`. A shorthand may have several rows, and may name one from an earlier row.
 const rows: List<(Text, Text, Text)> = [
+  ("-webkit-text-stroke", "-webkit-text-stroke-*", "width color"),
   ("animation-range", "animation-range-*", ends),
   ("animation", "animation-*", "name duration timing-function delay iteration-count direction"),
   ("animation", "animation-*", "fill-mode play-state timeline range"),
@@ -36,13 +37,16 @@ const rows: List<(Text, Text, Text)> = [
   ("border-inline-width", "border-inline-*-width", ends),
   ("border-inline-style", "border-inline-*-style", ends),
   ("border-inline-color", "border-inline-*-color", ends),
+  ("caret", "caret-*", "color animation shape"),
   ("column-rule", "column-rule-*", stroke),
   ("columns", "column-*", "width count"),
+  ("contain-intrinsic-size", "contain-intrinsic-*", "width height"),
   ("container", "container-*", "name type"),
   ("flex", "flex-*", "grow shrink basis"),
   ("flex-flow", "flex-*", "direction wrap"),
+  ("font-synthesis", "font-synthesis-*", "weight style small-caps position"),
   ("font-variant", "font-variant-*", "caps ligatures numeric east-asian alternates position emoji"),
-  ("font", "font-*", "style variant weight stretch size family kerning feature-settings"),
+  ("font", "font-*", "style variant weight width size family kerning feature-settings"),
   ("font", "font-*", "size-adjust optical-sizing variation-settings language-override"),
   ("font", "*", "line-height"),
   ("gap", "*-gap", "row column"),
@@ -58,25 +62,51 @@ const rows: List<(Text, Text, Text)> = [
   ("margin", "margin-*", sides),
   ("margin-block", "margin-block-*", ends),
   ("margin-inline", "margin-inline-*", ends),
+  ("marker", "marker-*", "start mid end"),
   ("mask-border", "mask-border-*", "source slice width outset repeat mode"),
   ("mask", "mask-*", "image mode position size repeat origin clip composite border"),
+  ("offset", "offset-*", "position path distance rotate anchor"),
   ("outline", "outline-*", stroke),
   ("overflow", "overflow-*", "x y"),
   ("overscroll-behavior", "overscroll-behavior-*", "x y"),
   ("padding", "padding-*", sides),
   ("padding-block", "padding-block-*", ends),
   ("padding-inline", "padding-inline-*", ends),
+  ("page-break-after", "*", "break-after"),
+  ("page-break-before", "*", "break-before"),
+  ("page-break-inside", "*", "break-inside"),
   ("place-content", "*-content", "align justify"),
   ("place-items", "*-items", "align justify"),
   ("place-self", "*-self", "align justify"),
+  ("position-try", "position-try-*", "order fallbacks"),
   ("scroll-margin", "scroll-margin-*", sides),
+  ("scroll-margin-block", "scroll-margin-block-*", ends),
+  ("scroll-margin-inline", "scroll-margin-inline-*", ends),
   ("scroll-padding", "scroll-padding-*", sides),
+  ("scroll-padding-block", "scroll-padding-block-*", ends),
+  ("scroll-padding-inline", "scroll-padding-inline-*", ends),
+  ("scroll-timeline", "scroll-timeline-*", "name axis"),
+  ("text-box", "text-box-*", "trim edge"),
   ("text-decoration", "text-decoration-*", "line style color thickness"),
   ("text-emphasis", "text-emphasis-*", "style color"),
   ("text-wrap", "text-wrap-*", "mode style"),
   ("transition", "transition-*", "property duration timing-function delay behavior"),
+  ("view-timeline", "view-timeline-*", "name axis inset"),
   ("white-space", "*", "white-space-collapse text-wrap-mode"),
 ]
+
+// Some properties still answer to an older name.
+pub fn standard_name(property: Str) -> Str {
+  match property {
+    "color-adjust" => "print-color-adjust"
+    "font-stretch" => "font-width"
+    "grid-column-gap" => "column-gap"
+    "grid-gap" => "gap"
+    "grid-row-gap" => "row-gap"
+    "word-wrap" => "overflow-wrap"
+    else => property
+  }
+}
 
 const expansions = expand_rows()
 
@@ -103,7 +133,10 @@ pub fn longhands(property: Str, rivals: [Text]) -> List<Text> {
   }
 }
 
-fn expansion(property: Str) -> List<Text> { expansions.get(property) else [property] }
+fn expansion(property: Str) -> List<Text> {
+  name = standard_name(property)
+  expansions.get(name) else [name]
+}
 
 fn is_reset_by_all(property: Str) -> Bool {
   not is_custom_property(property) and property is not "direction" | "unicode-bidi"
