@@ -1,0 +1,60 @@
+//! Checks that the work grows with the size of a stylesheet, and not with its square.
+
+use std::time::{Duration, Instant};
+
+use stet_classmerge::{merge, Rename};
+
+const SMALL: usize = 60;
+const FACTOR: usize = 32;
+
+/// Linear work gives about 1, and quadratic work up to `FACTOR`.
+const ALLOWED_RATIO: u32 = 4;
+
+/// A busy machine can spoil one timing, so it takes this many bad ones to fail.
+const ATTEMPTS: usize = 10;
+
+fn time(css: &str, repeats: usize) -> Duration {
+    let renames = ["a", "b"].map(|name| Rename {
+        old_name: name.into(),
+        new_name: "btn".into(),
+    });
+    let start = Instant::now();
+    for _ in 0..repeats {
+        assert!(merge(css, &renames).unwrap().unparsed.is_empty());
+    }
+    start.elapsed()
+}
+
+/// Compares one large stylesheet with as many small ones as make up its size.
+fn assert_linear(stylesheet: impl Fn(usize) -> String) {
+    let (small, large) = (stylesheet(SMALL), stylesheet(SMALL * FACTOR));
+    let is_linear = (0..ATTEMPTS).any(|_| time(&large, 1) < time(&small, FACTOR) * ALLOWED_RATIO);
+    assert!(is_linear, "too slow with more of {}", stylesheet(2));
+}
+
+/// Repeats a pattern, with a number in place of its `#`.
+fn numbered(pattern: &str, numbers: impl Iterator<Item = usize>) -> String {
+    numbers
+        .map(|n| pattern.replace('#', &n.to_string()))
+        .collect()
+}
+
+#[test]
+fn many_conditions_in_a_long_list() {
+    assert_linear(|n| numbered(".x#,", 0..n) + "p{" + &numbered("@media x#{top:1}", 0..n) + "}");
+}
+
+#[test]
+fn many_declarations_for_a_repeated_selector() {
+    assert_linear(|n| ".a,".repeat(n) + ".b{" + &numbered("--x#:1;", 0..n) + "}");
+}
+
+#[test]
+fn many_resets_of_many_properties() {
+    assert_linear(|n| ".a{all:unset}".repeat(n) + ".b{" + &numbered("x#:1;", 0..n) + "}");
+}
+
+#[test]
+fn two_classes_nested_in_turn() {
+    assert_linear(|n| "&.x{&.y{".repeat(n) + &"}}".repeat(n));
+}
