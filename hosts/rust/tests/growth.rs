@@ -58,3 +58,40 @@ fn many_resets_of_many_properties() {
 fn two_classes_nested_in_turn() {
     assert_linear(|n| "&.x{&.y{".repeat(n) + &"}}".repeat(n));
 }
+
+/// Each way to make what's around a block large. Each ends by opening a block for `.b`.
+const SURROUNDINGS: [fn(usize) -> String; 7] = [
+    |n| numbered(".x#,", 0..n) + ".b{",
+    |n| ".a,".repeat(n) + ".b{",
+    |n| numbered(".x#", 0..n) + ".b{",
+    |n| numbered(".x# ", 0..n) + ".b{",
+    |n| ".a{all:unset}".repeat(n) + ".b{",
+    |n| numbered(".x#{}", 0..n) + &numbered("&.x#{", (0..n).rev()) + ".a{top:0}.b{",
+    |n| numbered("@media x#{}", 0..n) + &numbered("@media x#{", (0..n).rev()) + ".a{top:0}.b{",
+];
+
+/// Each kind of thing that a block can have many of.
+const CONTENTS: [&str; 9] = [
+    "x#:1;",
+    "all:unset;x#:1;",
+    "@media x#{top:1}",
+    "@layer x#{top:1}",
+    "@scope(.x#){top:1}",
+    ".x#{top:1}",
+    "&.x#{top:1}",
+    "&&.x#{top:1}",
+    ".x# :not(&){top:1}",
+];
+
+#[test]
+fn any_large_block_in_any_large_surroundings() {
+    for surroundings in SURROUNDINGS {
+        for content in CONTENTS {
+            assert_linear(|n| {
+                let css = surroundings(n) + &numbered(content, 0..n);
+                let depth = css.matches('{').count() - css.matches('}').count();
+                ".a{top:0}".to_string() + &css + &"}".repeat(depth)
+            });
+        }
+    }
+}
