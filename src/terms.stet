@@ -13,7 +13,8 @@ pub data Chain { left: Id, combinator: Combinator, simples: Id }
 
 pub type Term =
   | empty
-  | bag(rest: Id, largest: Id)  // Items in no order, which may repeat.
+  | copies(item: Id, count: Size)  // A bag whose items are all the same.
+  | split(zeros: Id, ones: Id)     // Any other bag, divided by one bit of its items' Ids.
   | class(Text)
   | word(Text)
   | with_list(name: Text, selectors: Id)
@@ -31,19 +32,16 @@ pub fn Terms.id(edit self, term: Term) -> Id {
   @ids.get_or_insert(term, next)
 }
 
-// Returns the bag that has all that's in `bag`, and `items` too.
-pub fn Terms.bag_with(edit self, bag: Id, take items: List<Id>) -> Id {
-  smallest = items.min() else return bag
-
-  // A bag is built in order of its items' Ids, so take off those that have to come after a new one.
+// A bag has items in no order, which may repeat. It's a tree that splits by bit 0 at its root, by
+// bit 1 below that, and so on. So its items decide its shape, and adding one rebuilds just one
+// path.
+pub fn Terms.bag_with(edit self, bag: Id, items: [Id]) -> Id {
   var built = bag
-  while @ids.key_at(built) is :bag(rest, largest) and largest > smallest {
-    items.push(largest)
-    built = rest
+  for item in items {
+    one = @id(:copies(item, 1))
+    built = @sum(built, one)
   }
 
-  items.sort()
-  for item in items { built = @id(:bag(built, item)) }
   built
 }
 
@@ -52,11 +50,38 @@ pub fn Terms.set_of(edit self, items: [Id]) -> Id { @bag_with(nothing, Set.of(it
 
 // Returns `set` if it has `item`, and otherwise the bag that has that too.
 pub fn Terms.set_with(edit self, set: Id, item: Id) -> Id {
-  var left = set
-  while @ids.key_at(left) is :bag(rest, largest) and largest >= item {
-    if largest == item { return set }
-    left = rest
+  if @has(set, item) { set } else { @bag_with(set, [item]) }
+}
+
+fn Terms.sum(edit self, first: Id, second: Id, bit: Size = 0) -> Id {
+  if first == nothing { return second }
+  if second == nothing { return first }
+  if @ids.key_at(first) is :copies(item, count)
+      and @ids.key_at(second) is :copies(other, other_count)
+      and item == other {
+    return @id(:copies(item, count + other_count))
   }
 
-  @bag_with(set, [item])
+  (first_halves, second_halves) = (@halves(first, bit), @halves(second, bit))
+  zeros = @sum(first_halves.0, second_halves.0, bit + 1)
+  ones = @sum(first_halves.1, second_halves.1, bit + 1)
+  @id(:split(zeros, ones))
 }
+
+fn Terms.halves(self, bag: Id, bit: Size) -> (Id, Id) {
+  match @ids.key_at(bag) {
+    :split(zeros, ones) => (zeros, ones)
+    :copies(item, _) => if has_bit(item, bit) { (nothing, bag) } else { (bag, nothing) }
+    else => panic("it's a bag, and isn't empty")
+  }
+}
+
+fn Terms.has(self, bag: Id, item: Id, bit: Size = 0) -> Bool {
+  match @ids.key_at(bag) {
+    :split(zeros, ones) => @has(if has_bit(item, bit) { ones } else { zeros }, item, bit + 1)
+    :copies(other, _) => other == item
+    else => false
+  }
+}
+
+fn has_bit(item: Id, bit: Size) -> Bool { (item >> bit) & 1 == 1 }
