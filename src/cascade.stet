@@ -60,6 +60,27 @@ pub fn judge(entries: [Entry]) -> Verdict {
   Verdict { winner, losers }
 }
 
+// Leaves out each entry that its own old selector overrode with the same property. That changes no
+// verdict, and saves expanding it, which for `all` takes a step for each other property.
+pub fn without_overridden(entries: [Entry]) -> List<Entry> {
+  claim every kept in result { entries.has(kept) }
+  claim every entry in entries {
+    any kept in result {
+      kept.origin == entry.origin
+        and kept.property == entry.property
+        and outranks_or_ties(kept, entry)
+    }
+  }
+
+  var strongest = Map<(Target, Text), Entry>()
+  for entry in entries {
+    key = (entry.origin, entry.property)
+    if not strongest.has(key) or beats(entry, strongest[key]) { strongest[key] = entry }
+  }
+
+  entries.filter(entry => strongest[(entry.origin, entry.property)] == entry)
+}
+
 pub spec fn are_in_text_order(entries: [Entry]) -> Bool {
   every at in 1..entries.size {
     entries[at - 1].declaration.run.start <= entries[at].declaration.run.start

@@ -6,9 +6,13 @@ import ./renames { Table }
 import ./shorthands
 import ./spelling
 import ./stylesheet { Rule }
+import ./terms { Id }
 import ./tokens { Run, Tokens }
 
 pub data Contest { property: Text, verdict: Verdict }
+
+// One of a rule's own selectors, before and after the merge.
+data Member { before: Id, after: Id, run: Run }
 
 // One selector that a rule's declarations apply to. `origin` is what it was before the merge.
 data Use { origin: Target, rule: Size, selector: Run }
@@ -43,24 +47,54 @@ pub fn find(tokens: Tokens, rules: [Rule], renames: Table) -> List<Contest> {
   contests
 }
 
-// Groups the selectors by what they are after the merge.
+// Groups the selectors by what they are after the merge. It leaves out those that can't have become
+// identical to another, so that a long list isn't gone through for each at-rule in its block.
 fn uses_by_target(rules: [Rule], renames: Table) -> Map<Target, List<Use>> {
   before = identity.identify(rules, Table.empty())
   after = identity.identify(rules, renames)
+  members = List.filled_by(rules.size, at => members_of(rules[at], before[at], after[at]))
+  merged_selectors = merged(members.flat_map(list => list.map(it => (it.before, it.after))))
+  merged_contexts =
+    merged(List.filled_by(rules.size, at => (before[at].context, after[at].context)))
+  merged_members = members.map(list => list.filter(member => merged_selectors.has(member.after)))
+
   var groups = Map<Target, List<Use>>()
   for index, rule in rules {
     subject = rule.subject else continue
-    for position, selector in rules[subject].selector_runs() {
-      use = Use { origin: target(before, index, subject, position), rule: index, selector }
-      groups.get_or_insert(target(after, index, subject, position), []).push(use)
+    (old_context, context) = (before[index].context, after[index].context)
+    for member in if merged_contexts.has(context) {
+      members[subject]
+    } else {
+      merged_members[subject]
+    } {
+      origin = Target { context: old_context, selector: member.before }
+      use = Use { origin, rule: index, selector: member.run }
+      groups.get_or_insert(Target { context, selector: member.after }, []).push(use)
     }
   }
 
   groups
 }
 
-fn target(identities: [Identity], rule: Size, subject: Size, position: Size) -> Target {
-  Target { context: identities[rule].context, selector: identities[subject].selectors[position] }
+// A selector that's repeated counts only where it's first written.
+fn members_of(rule: Rule, before: Identity, after: Identity) -> List<Member> {
+  runs = rule.selector_runs()
+  var members = Map<Id, Member>()
+  for at, id in before.selectors {
+    _ = members.get_or_insert(id, Member { before: id, after: after.selectors[at], run: runs[at] })
+  }
+
+  members.values()
+}
+
+// Takes pairs of what something was and what it is, and returns what more than one thing became.
+fn merged<T: Key + Copy + Plain>(changes: [(T, T)]) -> Set<T> {
+  var sources = Map<T, T>(), found = Set<T>()
+  for (before, after) in changes {
+    if sources.get_or_insert(after, before) != before { found.add(after) }
+  }
+
+  found
 }
 
 // Shorthands meet once for each longhand that they share, so a contest that repeats one is left
@@ -99,24 +133,32 @@ fn entries_by_longhand(tokens: Tokens, rules: [Rule], group: [Use]) -> Map<Text,
     every entry in listed { comes_from(entry, rules, tokens) }
   }
 
-  declarations = group.flat_map(use => rules[use.rule].declarations)
-  rivals = Set.of(declarations.map(declaration => declaration.property)).keys()
+  standing = cascade.without_overridden(entries_of(tokens, rules, group))
+  rivals = Set.of(standing.map(entry => entry.property)).keys()
   var entries = Map<Text, List<Entry>>()
+  for entry in standing {
+    for longhand in shorthands.longhands(entry.property, rivals) {
+      entries.get_or_insert(longhand, []).push(entry)
+    }
+  }
+
+  entries
+}
+
+fn entries_of(tokens: Tokens, rules: [Rule], group: [Use]) -> List<Entry> {
+  claim every entry in result { comes_from(entry, rules, tokens) }
+
+  var entries = List<Entry>()
   for use in group {
     for declaration in rules[use.rule].declarations {
-      value = spelling.canonical(tokens, declaration.value)
-      entry = Entry {
+      entries.push(Entry {
         origin: use.origin,
         rule: use.rule,
         selector: use.selector,
         declaration,
         property: shorthands.standard_name(declaration.property),
-        value,
-      }
-
-      for longhand in shorthands.longhands(declaration.property, rivals) {
-        entries.get_or_insert(longhand, []).push(entry)
-      }
+        value: spelling.canonical(tokens, declaration.value),
+      })
     }
   }
 
