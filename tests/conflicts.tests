@@ -168,3 +168,14 @@ test "writing a property by its older name never changes who wins and loses" {
 
   expect outcomes[0] == outcomes[1]
 }
+
+test "`&` can't stand for a pseudo-element, so such a rule overrides nothing" {
+  expect report(`.a::before { top: 1 } .b::before { top: 2; & { top: 1 } }`)
+    == [".btn::before top: .b::before 2 beats .a::before 1 by order"]
+
+  expect report(`.a::before:hover { top: 1 } .b::before { &:hover { top: 2 } }`) == []
+}
+
+test "a pseudo-element doesn't change places with a pseudo-class" {
+  expect report(`.a::cue:past { top: 1 } .b::past:cue { top: 2 }`) == []
+}
