@@ -28,6 +28,7 @@ Renaming:
 Conflicts:
 - Selectors are identical whatever their whitespace, comments, escapes and quotes, the case of their element, attribute and pseudo-class names, how an `:nth-child()` formula is written, and the order within a compound or an argument list. `.btn.btn` isn't `.btn`, since it's more specific.
 - A rule that's nested in one selector is identical to its flat form. The last open question says where that form has `:is(…)`.
+- As in CSS, `&` never stands for a pseudo-element, so `.a::before { &:hover {} }` isn't compared with `.a::before:hover`.
 - Conditions are compared by their tokens, in any order of nesting. `(min-width: 1px)` isn't `(width >= 1px)`. The case of names and strings matters only in `@container` and `@document`, and in names such as `--Wide`.
 - A class that already had the new name competes like any other.
 - Each old selector is represented by the declaration that it used to get, so fallbacks and overrides that were already there aren't reported.

@@ -83,7 +83,9 @@ fn Resolver.scope_root(edit self) -> Chain {
 }
 
 fn Resolver.as_parent(edit self, chains: [Chain]) -> Parent {
-  only = if chains.all(chain => chain == chains[0]) { chains[0] } else { none }
+  // `&` never matches a pseudo-element, so one can't be written out in its place.
+  is_one_element = chains.all(chain => chain == chains[0] and chain.combinator != :pseudo_element)
+  only = if is_one_element { chains[0] } else { none }
   Parent { selectors: @set_of(chains), only }
 }
 

@@ -141,7 +141,7 @@ fn Parser.compounds(edit self, combinator: Combinator) -> List<Compound> {
   while @at == start or @adjacent(0) is not (none | some(:mark('>' | '+' | '~' | '|' | '/'))) {
     if @eat([":", ":"]) or (@is_at_legacy_pseudo_element() and @eat([":"])) {
       done.push(current)
-      current = Compound { combinator: :pseudo_element, simples: [@pseudo()] }
+      current = Compound { combinator: :pseudo_element, simples: [@pseudo("::")] }
     } else {
       current.simples.push(@simple())
     }
@@ -164,7 +164,7 @@ fn Parser.simple(edit self) -> Simple {
   match kind {
     :mark('.') if @adjacent(0) == :name => :class(@name())
     :mark('&') => :parent
-    :mark(':') => @pseudo()
+    :mark(':') => @pseudo(":")
     :mark('[') => :other(attribute(@tokens, @tokens.inside(at) else fail Invalid {}))
     :hash if names.starts_name(@tokens.written(at), 1) => :other("#{@tokens.meaning(at)}")
     else => fail Invalid {}
@@ -172,11 +172,11 @@ fn Parser.simple(edit self) -> Simple {
 }
 
 // Reads what follows the colons of a pseudo-class or a pseudo-element.
-fn Parser.pseudo(edit self) -> Simple {
+fn Parser.pseudo(edit self, colons: Str) -> Simple {
   if @adjacent(0) is not some(:name | :function) { fail Invalid {} }
 
   at = @advance()
-  name = ":" + names.escape(names.fold_case(@tokens.meaning(at)))
+  name = colons + names.escape(names.fold_case(@tokens.meaning(at)))
   argument = argument_of(@tokens, at) else return :other(name)
   inside = @tokens.inside(at) else fail Invalid {}
   match argument {

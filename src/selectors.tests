@@ -92,7 +92,7 @@ test "a pseudo-element begins a compound, and an argument is a list of its own" 
   lists = parse(tokens, Run { start: 0, end: tokens.items.size }, is_relative: true).lists
   expect lists[0][0].compounds == [
     Compound { combinator: :child, simples: [:other("a"), :with_list(":not", 1)] },
-    Compound { combinator: :pseudo_element, simples: [:other(":before")] },
+    Compound { combinator: :pseudo_element, simples: [:other("::before")] },
   ]
 
   expect lists[1][0].compounds == [Compound { combinator: :descendant, simples: [:class("b")] }]
