@@ -179,3 +179,15 @@ test "`&` can't stand for a pseudo-element, so such a rule overrides nothing" {
 test "a pseudo-element doesn't change places with a pseudo-class" {
   expect report(`.a::cue:past { top: 1 } .b::past:cue { top: 2 }`) == []
 }
+
+test "an `:is()` whose selectors have all become one competes with that selector" {
+  expect report(`.c:hover { top: 0 } .a, .b { &:hover { top: 1 } } :is(.a, .b):hover { top: 2 }`)
+    == [":is(.btn, .btn):hover top: :is(.a, .b):hover 2 beats .c:hover 0 by order"]
+
+  expect report(`.a, .b { &:hover { top: 1 } } :is(.a, .c):hover { top: 2 }`).size == 1
+}
+
+test "`&` competes with its one parent, wherever that's written out" {
+  expect report(`.a { && { top: 1 } } .b.b { top: 2 }`).size == 1
+  expect report(`.x .a { :not(&) { top: 1 } } :not(.x .b) { top: 2 }`).size == 1
+}
