@@ -2,7 +2,7 @@
 // in a document. Selectors that the library calls identical have to style the same things.
 
 import /src/identity
-import /src/renames { Table }
+import /src/renames { Rename, Table }
 import /src/stylesheet
 import /src/terms { Id }
 import /src/tokens { Tokens }
@@ -107,6 +107,13 @@ fn Sample.nested(self) -> Text {
   @levels.join(`{`) + `{ top: 0 }` + `}`.repeat(@levels.size - 1)
 }
 
+// The same rule, as CSS defines it: each `&` is an `:is()` of the selectors around it.
+fn Sample.flat(self) -> Text {
+  var selectors = @levels[0]
+  for level in @levels[1..] { selectors = level.replace("&", ":is({selectors})") }
+  selectors + `{ top: 0 }`
+}
+
 // Returns the selectors of each rule that has a declaration.
 fn identities(rules: [Text], renames: Table) -> List<List<Id>> {
   css = rules.join("\n")
@@ -121,11 +128,31 @@ fn identities(rules: [Text], renames: Table) -> List<List<Id>> {
   found
 }
 
+// Returns the first two rules that are in the same group, but don't have the same outcome.
+fn first_mismatch<T: Equal>(rules: [Text], groups: [List<Id>], outcomes: [T]) -> (Text, Text)? {
+  var first_in = Map<List<Id>, Size>()
+  for at, group in groups {
+    first = first_in.get_or_insert(group, at)
+    if outcomes[first] != outcomes[at] { return (rules[first], rules[at]) }
+  }
+
+  none
+}
+
 test "identical selectors style the same things, and are equally specific" {
   all = samples()
-  var first_with = Map<List<Id>, Sample>()
-  for at, selectors in identities(all.map(sample => sample.nested()), Table.empty()) {
-    first = first_with.get_or_insert(selectors, all[at])
-    if first.meaning != all[at].meaning { expect first.levels == all[at].levels }
+  rules = all.map(sample => sample.nested())
+  meanings = all.map(sample => sample.meaning)
+  expect first_mismatch(rules, identities(rules, Table.empty()), meanings) == none
+}
+
+test "a nested rule is identical to its definition, and no merge parts identical selectors" {
+  all = samples()
+  rules = all.map(sample => sample.nested()) + all.map(sample => sample.flat())
+  before = identities(rules, Table.empty())
+  after = identities(rules, Table([Rename { old_name: "b", new_name: "a" }]))
+  expect first_mismatch(rules, before, after) == none
+  for at in 0..all.size {
+    expect (rules[at], before[at]) == (rules[at], before[all.size + at])
   }
 }
