@@ -6,7 +6,6 @@
 - **Is `red` set differently from `red !important`?** Taken as yes, since the merged class then overrides rules that used to override one of the old classes.
 - **Does one bad declaration make its rule unparsable?** Taken as no. A browser drops just `*zoom: 1` and keeps the rule, so the rule is renamed, and just the declaration is located.
 - **Is a rule that's nested in a list identical to each of its flat forms?** Taken as no. CSS reads `.btn, .link { &:hover {} }` as `:is(.btn, .link):hover`, whose specificity comes from the whole list, so it isn't compared with `.btn:hover`.
-- **Is `&` always the same as its one parent, written out?** Taken as no in two places, where it's read as `:is(parent)`, as CSS defines it. One is a second `&` in a compound, so `.a { && {} }` isn't compared with `.a.a`, since the flat form doubles with each level of nesting. The other is a parent that has a combinator, anywhere but at the start of the whole selector, so `.x .a { :not(&) {} }` isn't compared with `:not(.x .a)`.
 
 ## Rules that must always hold
 1. Only whole class names in selectors change, and only as my table says.
@@ -27,7 +26,7 @@ Renaming:
 
 Conflicts:
 - Selectors are identical whatever their whitespace, comments, escapes and quotes, the case of their element, attribute and pseudo-class names, how an `:nth-child()` formula is written, and the order within a compound or an argument list. `.btn.btn` isn't `.btn`, since it's more specific.
-- A rule that's nested in one selector is identical to its flat form. The last open question says where that form has `:is(…)`.
+- `&` is `:is(…)` of the selectors around it, and `:is(…)` of one selector is that selector. So a rule that's nested in one selector is identical to its flat form, and `:is(.btn, .btn)` to `.btn`. Two in one compound, as in `&&`, aren't written out if each has over 64 simple selectors.
 - As in CSS, `&` never stands for a pseudo-element, so `.a::before { &:hover {} }` isn't compared with `.a::before:hover`.
 - Conditions are compared by their tokens, in any order of nesting. `(min-width: 1px)` isn't `(width >= 1px)`. The case of names and strings matters only in `@container` and `@document`, and in names such as `--Wide`.
 - A class that already had the new name competes like any other.

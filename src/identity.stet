@@ -3,7 +3,7 @@
 import ./renames { Table }
 import ./selectors { Selector, Selectors, Simple }
 import ./stylesheet { Rule }
-import ./terms { Chain, Id, Terms, nothing }
+import ./terms { Id, Terms, nothing }
 
 // What the at-rules around a rule add up to. `conditions` is a set, since all have to hold.
 pub data Context { conditions: Id = nothing, layer: Id = nothing, scope: Id = nothing }
@@ -14,31 +14,42 @@ pub data Target { context: Context, selector: Id }
 // `selectors` has an Id for each of a style rule's own selectors, or one for a scope's root.
 pub data Identity { context: Context, selectors: List<Id> }
 
-// What `&` means in a rule's block. That's `:is(…)` of the rule's `selectors`. If there's only one,
-// it's also the same as writing that one out, which lets `.a { &:hover {} }` meet `.a:hover {}`.
-data Parent { selectors: Id, only: Chain? }
+// A selector list, as `&` or a pseudo-class's argument stands for it. If its selectors are all the
+// same, `:is(…)` of them is just that one, which lets `.a { &:hover {} }` meet `.a:hover {}`.
+data Choice { selectors: Id = nothing, only: Id? = none }
 
 // A selector list in a pseudo-class's parentheses.
-data Argument { selectors: Id = nothing, mentions_parent: Bool = false }
+data Argument { choice: Choice = Choice {}, mentions_parent: Bool = false }
+
+// Nested `&&` rules double a selector at each level. So if two selectors for one element both have
+// more parts than this, which no real ones do, the second stays in its `:is(…)`.
+const max_joined_parts = 64
 
 type Resolver { renames: read Table, terms: Terms }
 
 // Returns an Identity for each rule. Ids from different calls can't be compared.
 pub fn identify(rules: [Rule], renames: Table) -> List<Identity> {
   var resolver = Resolver { renames, terms: Terms() }
-  var identities = List<Identity>(), parents = List<Parent?>()
+  var identities = List<Identity>(), parents = List<Choice?>()
   for index, rule in rules {
     outer = rule.parent.map(at => identities[at].context) else Context {}
     parent = if rule.parent is some(at) { parents[at] } else { none }
-    chains: List<Chain> = match rule.prelude {
-      :style(list) => resolver.chains(list, parent)
-      :scope(_, _) => [resolver.scope_root()]
-      :condition(_) | :layer(_) | :anonymous_layer => []
-    }
-
     context = resolver.context_inside(rule, index, outer, parent)
-    identities.push(Identity { context, selectors: resolver.ids(chains) })
-    parents.push(if chains.is_empty() { parent } else { resolver.as_parent(chains) })
+    match rule.prelude {
+      :style(parsed) => {
+        selectors = resolver.resolve(parsed, parent)
+        parents.push(resolver.choice(parsed.lists[0], selectors))
+        identities.push(Identity { context, selectors })
+      }
+      :scope(_, _) => {
+        parents.push(resolver.scope_root())
+        identities.push(Identity { context, selectors: [resolver.compound([:parent], [], none)] })
+      }
+      :condition(_) | :layer(_) | :anonymous_layer => {
+        parents.push(parent)
+        identities.push(Identity { context, selectors: [] })
+      }
+    }
   }
 
   identities
@@ -49,7 +60,7 @@ fn Resolver.context_inside(
   rule: Rule,
   index: Size,
   outer: Context,
-  parent: Parent?,
+  parent: Choice?,
 ) -> Context {
   var context = outer
   match rule.prelude {
@@ -64,7 +75,8 @@ fn Resolver.context_inside(
     :anonymous_layer => context.layer = @terms.id(:anonymous_layer(index))
     :scope(root, limit) => {
       roots = @boundary(root, parent) else parent?.selectors else nothing
-      limits = @boundary(limit, none) else nothing
+      scope_root = @scope_root()
+      limits = @boundary(limit, scope_root) else nothing
       context.scope = @terms.id(:scope(outer.scope, roots, limits))
     }
   }
@@ -72,75 +84,97 @@ fn Resolver.context_inside(
   context
 }
 
-fn Resolver.boundary(edit self, list: Selectors?, parent: Parent?) -> Id? {
-  chains = @chains(try list, parent)
-  @set_of(chains)
+fn Resolver.boundary(edit self, list: Selectors?, parent: Choice?) -> Id? {
+  ids = @resolve(try list, parent)
+  @terms.set_of(ids)
 }
 
-fn Resolver.scope_root(edit self) -> Chain {
-  root = @simple(:parent, [], none)
-  Chain { left: nothing, combinator: :descendant, simples: @terms.set_of([root]) }
+// Inside a scope, `&` is its root, and not the rule around it.
+fn Resolver.scope_root(edit self) -> Choice {
+  root = @compound([:parent], [], none)
+  Choice { selectors: @terms.set_of([root]), only: root }
 }
 
-fn Resolver.as_parent(edit self, chains: [Chain]) -> Parent {
-  // `&` never matches a pseudo-element, so one can't be written out in its place.
-  is_one_element = chains.all(chain => chain == chains[0] and chain.combinator != :pseudo_element)
-  only = if is_one_element { chains[0] } else { none }
-  Parent { selectors: @set_of(chains), only }
+// `ids` are those of the selectors in `list`. Neither `&` nor `:is(…)` matches a pseudo-element, so
+// one can't be written out in their place.
+fn Resolver.choice(edit self, list: [Selector], ids: [Id]) -> Choice {
+  is_element = list[0].compounds.last()?.combinator != :pseudo_element
+  only = if is_element and ids.all(id => id == ids[0]) { ids[0] } else { none }
+  Choice { selectors: @terms.set_of(ids), only }
 }
 
 // Resolves a rule's selectors, from the innermost argument outward.
-fn Resolver.chains(edit self, parsed: Selectors, parent: Parent?) -> List<Chain> {
+fn Resolver.resolve(edit self, parsed: Selectors, parent: Choice?) -> List<Id> {
   var arguments = List.filled(parsed.lists.size, Argument {})
   for at in reverse 1..parsed.lists.size {
     list = parsed.lists[at]
-    chains = list.map(selector => @chain(selector, arguments, parent, is_outermost: false))
+    ids = list.map(selector => {
+      @selector(selector, if selector.is_relative { nothing } else { none }, arguments, parent)
+    })
+
     has_parent = list.any(selector => mentions_parent(selector, arguments))
-    arguments[at] = Argument { selectors: @set_of(chains), mentions_parent: has_parent }
+    arguments[at] = Argument { choice: @choice(list, ids), mentions_parent: has_parent }
   }
 
-  parsed.lists[0].map(selector => @chain(selector, arguments, parent, is_outermost: true))
+  parsed.lists[0].map(selector => {
+    implies_parent = selector.is_relative
+      and (selector.compounds[0].combinator != :descendant
+        or not mentions_parent(selector, arguments))
+    start = if implies_parent { @compound([:parent], [], parent) } else { none }
+    @selector(selector, start, arguments, parent)
+  })
 }
 
-fn Resolver.chain(
+// A selector is the bag of all that it asks of its last element. That's the last compound's simple
+// selectors, and its relation to what's on the left. `start` is on the left of a relative selector.
+fn Resolver.selector(
   edit self,
   selector: Selector,
+  start: Id?,
   arguments: [Argument],
-  parent: Parent?,
-  is_outermost: Bool,
-) -> Chain {
-  var compounds = copy selector.compounds
-  is_relative = compounds[0].combinator != :descendant or not mentions_parent(selector, arguments)
-  if is_outermost and parent is not none and is_relative {
-    compounds.insert(0, selectors.Compound { combinator: :descendant, simples: [:parent] })
-  }
-
-  var done: Chain? = none
-  for edit compound in compounds {
-    left = if done is some(chain) { @terms.id(:selector(chain)) } else { nothing }
-    var chain = Chain { left, combinator: compound.combinator, simples: nothing }
-
-    // A parent such as `.a .b` can only be written out at the start: `.x &` isn't `.x .a .b`.
-    if parent?.only is some(only) and compound.simples.find(:parent) is some(at) {
-      is_start = is_outermost and done is none
-      if is_start or only.left == nothing {
-        chain = if is_start { only } else { Chain { ..chain, simples: only.simples } }
-        _ = compound.simples.remove(at)
-      }
+  parent: Choice?,
+) -> Id {
+  var done = start
+  for compound in selector.compounds {
+    var parts = @compound(compound.simples, arguments, parent)
+    if done is some(left) {
+      relation = @terms.id(:relation(compound.combinator, left))
+      parts = @terms.bag_with(parts, [relation])
     }
 
-    simples = compound.simples.map(simple => @simple(simple, arguments, parent))
-    done = Chain { ..chain, simples: @terms.bag_with(chain.simples, simples) }
+    done = parts
   }
 
   done else panic("a selector has at least one compound")
 }
 
-fn Resolver.simple(edit self, simple: Simple, arguments: [Argument], parent: Parent?) -> Id {
+fn Resolver.compound(edit self, simples: [Simple], arguments: [Argument], parent: Choice?) -> Id {
+  var written_out = nothing, others = List<Id>()
+  for simple in simples {
+    if only_selector(simple, arguments, parent) is some(parts)
+        and min(@terms.size(parts), @terms.size(written_out)) <= max_joined_parts {
+      written_out = @terms.sum(written_out, parts)
+    } else {
+      others.push(@simple(simple, arguments, parent))
+    }
+  }
+
+  @terms.bag_with(written_out, others)
+}
+
+fn only_selector(simple: Simple, arguments: [Argument], parent: Choice?) -> Id? {
+  match simple {
+    :parent => parent?.only
+    :with_list(name, list) if name == ":is" => arguments[list].choice.only
+    :class(_) | :with_list(_, _) | :other(_) => none
+  }
+}
+
+fn Resolver.simple(edit self, simple: Simple, arguments: [Argument], parent: Choice?) -> Id {
   term: terms.Term = match simple {
     :class(name) => :class(@renames.new_name(name) else name)
     :parent => if parent is some(outer) { :with_list(":is", outer.selectors) } else { :word("&") }
-    :with_list(name, list) => :with_list(name, arguments[list].selectors)
+    :with_list(name, list) => :with_list(name, arguments[list].choice.selectors)
     :other(text) => :word(text)
   }
 
@@ -151,13 +185,4 @@ fn mentions_parent(selector: Selector, arguments: [Argument]) -> Bool {
   selector.compounds.any(compound => compound.simples.any(simple => {
     simple is :parent or (simple is :with_list(_, list) and arguments[list].mentions_parent)
   }))
-}
-
-fn Resolver.ids(edit self, chains: [Chain]) -> List<Id> {
-  chains.map(chain => @terms.id(:selector(chain)))
-}
-
-fn Resolver.set_of(edit self, chains: [Chain]) -> Id {
-  ids = @ids(chains)
-  @terms.set_of(ids)
 }

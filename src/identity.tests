@@ -53,7 +53,12 @@ test "selectors that differ in meaning or specificity are different" {
     ".a>.x",
     ".a+.x",
     ".a~.x",
-    ":is(.a)",
+    ":is(.a, .x)",
+    ":is(.a::after)",
+    ".a::after",
+    ":has(.x .a)",
+    ":has(:is(.x .a))",
+    ":has(* > .a)",
     ":where(.a)",
     ":has(.a)",
     ":has(>.a)",
@@ -94,6 +99,8 @@ test "a nested selector is identical to its flat form" {
     (".y .a => .x &", ".x :is(.y .b)"),
     (".a, .b => &:hover", ".a:hover"),
     (".a, #x => i", ":is(#x, .b) i"),
+    (".a", ":is(.b)"),
+    (".x .a => &:is(.y > i)", ".y > i:is(.x .b)"),
     (".a => @media print", "@media print => .b"),
     (".a => @media print => i", "@media print => .b i"),
   )
@@ -102,29 +109,40 @@ test "a nested selector is identical to its flat form" {
 }
 
 test are_identical {
-  ".y .a => .x &", ".x .y .a"                        => false
-  ".a => &&", ".b:is(.b)"                            => true
-  ".y .a => :not(&)", ":not(:is(.y .b))"             => true
-  ".a => @scope", ".b => @scope"                     => true
-  ".a => @scope", ".x => @scope"                     => false
-  ".a, #x => i", ".a i"                              => false
+  ".y .a => .x &", ".x .y .a"                                => false
+  ".a => &&", ".b:is(.b)"                                    => true
+  ".y .a => :not(&)", ":not(:is(.y .b))"                     => true
+  ".y .a => :has(&)", ":has(.y .b)"                          => false
+  "@scope (p) to (> .a) => i", "@scope (p) to (& > .b) => i" => true
+  ".x => @scope (.a) => i", "@scope (.x .b) => i"            => true
+  ".a => @scope", ".b => @scope"                             => true
+  ".a => @scope", ".x => @scope"                             => false
+  ".a, #x => i", ".a i"                                      => false
   "@media (min-width:1px) => .a", "@MEDIA (MIN-WIDTH: 1px) => .b" => true
   "@media x => @supports y => .a", "@supports y => @media x => @media x => .b" => true
-  "@media x => .a", ".b"                             => false
-  "@media x => .a", "@media y => .b"                 => false
-  "@media x => .a", "@supports x => .b"              => false
-  "@media x => @media y => .a", "@media y => .b"     => false
-  "@container X => .a", "@container x => .b"         => false
-  "@document url(X) => .a", "@document url(x) => .b" => false
-  "@document url(x) => .a", "@document URL(x) => .b" => true
-  "@layer x => @layer y => .a", "@layer x.y => .b"   => true
-  "@layer x.y => .a", "@layer y.x => .b"             => false
-  "@layer => .a", "@layer => .b"                     => false
-  "@scope (.a) => i", "@scope (.b) => & i"           => true
-  "@scope (.a)", "@scope (.b)"                       => true
-  "@scope (.a) => i", "@scope (.x) => i"             => false
-  "@scope (.a) => i", "@scope (.b) to (.x) => i"     => false
-  ".x => @scope (.a) => i", ".y => @scope (.b) => i" => false
+  "@media x => .a", ".b"                                     => false
+  "@media x => .a", "@media y => .b"                         => false
+  "@media x => .a", "@supports x => .b"                      => false
+  "@media x => @media y => .a", "@media y => .b"             => false
+  "@container X => .a", "@container x => .b"                 => false
+  "@document url(X) => .a", "@document url(x) => .b"         => false
+  "@document url(x) => .a", "@document URL(x) => .b"         => true
+  "@layer x => @layer y => .a", "@layer x.y => .b"           => true
+  "@layer x.y => .a", "@layer y.x => .b"                     => false
+  "@layer => .a", "@layer => .b"                             => false
+  "@scope (.a) => i", "@scope (.b) => & i"                   => true
+  "@scope (.a)", "@scope (.b)"                               => true
+  "@scope (.a) => i", "@scope (.x) => i"                     => false
+  "@scope (.a) => i", "@scope (.b) to (.x) => i"             => false
+  ".x => @scope (.a) => i", ".y => @scope (.b) => i"         => false
+}
+
+test "two selectors for one element are joined, unless both have over 64 parts" {
+  for count in [64, 65] {
+    compound = ".a".repeat(count)
+    expect are_identical("{compound} => &&", compound + compound) == (count == 64)
+    expect are_identical("{compound} => {compound}&", compound + compound)
+  }
 }
 
 test "positions are identical just if their formulas have the same numbers" {

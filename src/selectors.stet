@@ -26,7 +26,7 @@ pub type Combinator =
 // nothing to `simples`.
 pub data Compound { combinator: Combinator, simples: List<Simple> }
 
-pub data Selector { run: Run, compounds: List<Compound> }
+pub data Selector { run: Run, is_relative: Bool, compounds: List<Compound> }
 
 // The first list is the outermost. Each other is an argument in one that comes before it, so that
 // no depth of nesting needs recursion.
@@ -121,7 +121,7 @@ fn Parser.selector(edit self, run: Run, is_relative: Bool) -> Selector {
     compounds.append(@compounds(combinator))
   }
 
-  Selector { run, compounds }
+  Selector { run, is_relative, compounds }
 }
 
 fn Parser.combinator(edit self) -> Combinator {

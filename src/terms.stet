@@ -5,20 +5,17 @@ import ./selectors { Combinator }
 
 pub type Id = Size
 
-// The empty bag, and what's to the left of a selector's first compound.
+// The empty bag. As a selector it's `*`, which asks nothing of an element.
 pub const nothing: Id = 0
-
-// A selector, as its last compound and the selector to the left of that. `simples` is a bag.
-pub data Chain { left: Id, combinator: Combinator, simples: Id }
 
 pub type Term =
   | empty
-  | copies(item: Id, count: Size)  // A bag whose items are all the same.
-  | split(zeros: Id, ones: Id)     // Any other bag, divided by one bit of its items' Ids.
+  | copies(item: Id, count: Size)           // A bag whose items are all the same.
+  | split(zeros: Id, ones: Id, size: Size)  // Any other bag, divided by one bit of its items' Ids.
   | class(Text)
   | word(Text)
   | with_list(name: Text, selectors: Id)
-  | selector(Chain)
+  | relation(Combinator, left: Id)
   | layer(outer: Id, name: Text)
   | anonymous_layer(rule: Size)
   | scope(outer: Id, root: Id, limit: Id)
@@ -53,7 +50,15 @@ pub fn Terms.set_with(edit self, set: Id, item: Id) -> Id {
   if @has(set, item) { set } else { @bag_with(set, [item]) }
 }
 
-fn Terms.sum(edit self, first: Id, second: Id, bit: Size = 0) -> Id {
+pub fn Terms.size(self, bag: Id) -> Size {
+  match @ids.key_at(bag) {
+    :copies(_, size) | :split(_, _, size) => size
+    else => 0
+  }
+}
+
+// Returns the bag that has all that's in both. The work depends on the smaller one.
+pub fn Terms.sum(edit self, first: Id, second: Id, bit: Size = 0) -> Id {
   if first == nothing { return second }
   if second == nothing { return first }
   if @ids.key_at(first) is :copies(item, count)
@@ -65,12 +70,12 @@ fn Terms.sum(edit self, first: Id, second: Id, bit: Size = 0) -> Id {
   (first_halves, second_halves) = (@halves(first, bit), @halves(second, bit))
   zeros = @sum(first_halves.0, second_halves.0, bit + 1)
   ones = @sum(first_halves.1, second_halves.1, bit + 1)
-  @id(:split(zeros, ones))
+  @id(:split(zeros, ones, @size(first) + @size(second)))
 }
 
 fn Terms.halves(self, bag: Id, bit: Size) -> (Id, Id) {
   match @ids.key_at(bag) {
-    :split(zeros, ones) => (zeros, ones)
+    :split(zeros, ones, _) => (zeros, ones)
     :copies(item, _) => if has_bit(item, bit) { (nothing, bag) } else { (bag, nothing) }
     else => panic("it's a bag, and isn't empty")
   }
@@ -78,7 +83,7 @@ fn Terms.halves(self, bag: Id, bit: Size) -> (Id, Id) {
 
 fn Terms.has(self, bag: Id, item: Id, bit: Size = 0) -> Bool {
   match @ids.key_at(bag) {
-    :split(zeros, ones) => @has(if has_bit(item, bit) { ones } else { zeros }, item, bit + 1)
+    :split(zeros, ones, _) => @has(if has_bit(item, bit) { ones } else { zeros }, item, bit + 1)
     :copies(other, _) => other == item
     else => false
   }

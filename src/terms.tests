@@ -9,6 +9,7 @@ test "bags are equal just if they have the same items, as often" (first: Items, 
   var terms = Terms()
   (one, other) = (bag_of(edit terms, first), bag_of(edit terms, second))
   expect (one == other) == (first.sorted() == second.sorted())
+  expect terms.size(one) == first.size
   expect terms.sum(one, other) == bag_of(edit terms, (first + second).sorted())
   for at in 0..first.size {
     expect bag_of(edit terms, first[..at] + first[at + 1..]) != one
