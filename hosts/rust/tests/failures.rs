@@ -1,0 +1,44 @@
+//! Runs the built command where it can't finish writing.
+
+use std::fs;
+use std::path::Path;
+use std::process::Command;
+
+/// The exit code, if there is one, and what's then in the stylesheet.
+type Outcome = (Option<i32>, String);
+
+fn stylesheet(rules: usize) -> String {
+    ".a{top:1}\n".repeat(rules) + ".b{top:2}"
+}
+
+/// Runs a shell script, in which `merge` rewrites in.css in place.
+fn run(test: &str, css: &str, script: &str) -> Outcome {
+    let folder = Path::new(env!("CARGO_TARGET_TMPDIR")).join(test);
+    fs::create_dir_all(&folder).unwrap();
+    fs::write(folder.join("table.txt"), "a btn\nb btn").unwrap();
+    fs::write(folder.join("in.css"), css).unwrap();
+    let script = format!(r#"merge() {{ exec "$0" table.txt in.css in.css; }}; {script}"#);
+    let output = Command::new("sh")
+        .args(["-c", &script, env!("CARGO_BIN_EXE_merge-classes")])
+        .current_dir(&folder)
+        .output()
+        .unwrap();
+
+    let left = fs::read_to_string(folder.join("in.css")).unwrap();
+    fs::remove_dir_all(&folder).unwrap();
+    (output.status.code(), left)
+}
+
+#[test]
+fn a_failed_write_keeps_the_stylesheet() {
+    let css = stylesheet(500);
+    let outcome = run("no-room", &css, "trap '' XFSZ; ulimit -f 1; merge");
+    assert!(outcome == (Some(2), css));
+}
+
+#[test]
+fn a_report_that_cannot_be_printed_is_a_failure() {
+    let css = stylesheet(1);
+    let outcome = run("no-report", &css, "merge >/dev/full");
+    assert_eq!(outcome, (Some(2), css));
+}
