@@ -42,3 +42,24 @@ fn a_report_that_cannot_be_printed_is_a_failure() {
     let outcome = run("no-report", &css, "merge >/dev/full");
     assert_eq!(outcome, (Some(2), css));
 }
+
+#[test]
+fn wherever_writing_stops_the_stylesheet_is_all_old_or_all_new() {
+    let css = stylesheet(200);
+    let merged = css.replace(".b", ".btn").replace(".a", ".btn");
+
+    // The limit is in blocks of 512 bytes. Passing it kills the command, unless that's turned off.
+    for (trap, failure) in [("ulimit -c 0;", None), ("trap '' XFSZ;", Some(2))] {
+        for blocks in 0..=5 {
+            let expected = if blocks * 512 < merged.len() {
+                (failure, css.clone())
+            } else {
+                (Some(1), merged.clone())
+            };
+            for output in ["", "2>/dev/full"] {
+                let script = format!("{trap} ulimit -f {blocks}; merge {output}");
+                assert!(run("cut-off", &css, &script) == expected, "{script}");
+            }
+        }
+    }
+}
