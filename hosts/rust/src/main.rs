@@ -1,9 +1,11 @@
 //! A build step that merges the class names in one stylesheet. It reads and writes the files, and
 //! leaves all of CSS to the library.
 
+use std::env;
+use std::fs::{self, File};
+use std::io::{self, BufWriter, Write};
 use std::path::{Path, PathBuf};
-use std::process::ExitCode;
-use std::{env, fs};
+use std::process::{self, ExitCode};
 
 use stet_classmerge::{merge, Conflict, Contender, Location, Merged, Precedence, Reason, Rename};
 
@@ -21,24 +23,61 @@ fn main() -> ExitCode {
     };
 
     match outcome {
-        Ok(findings) if findings.is_empty() => ExitCode::SUCCESS,
-        Ok(findings) => {
-            println!("{}", findings.join("\n"));
-            ExitCode::from(EXIT_NEEDS_REVIEW)
-        }
+        Ok(code) => code,
         Err(message) => {
-            eprintln!("{message}");
+            // If this can't be printed either, the exit code still tells.
+            let _ = writeln!(io::stderr(), "{message}");
             ExitCode::from(EXIT_FAILED)
         }
     }
 }
 
-/// Writes the merged stylesheet, and returns the lines of the report on it.
-fn merge_file(table: &Path, input: &Path, output: &Path) -> Result<Vec<String>, String> {
+/// The report comes first, since a stylesheet that's merged in place can't give it again.
+fn merge_file(table: &Path, input: &Path, output: &Path) -> Result<ExitCode, String> {
     let renames = parse_table(&read(table)?).map_err(|error| about(table, error))?;
     let merged = merge(&read(input)?, &renames).map_err(|error| error.to_string())?;
-    fs::write(output, &merged.css).map_err(|error| about(output, error))?;
-    Ok(report(input, &merged))
+    let findings = report(input, &merged);
+    print(&findings).map_err(|error| format!("can't print the report: {error}"))?;
+    save(output, &merged.css).map_err(|error| about(output, error))?;
+    Ok(if findings.is_empty() {
+        ExitCode::SUCCESS
+    } else {
+        ExitCode::from(EXIT_NEEDS_REVIEW)
+    })
+}
+
+fn print(lines: &[String]) -> io::Result<()> {
+    let mut stdout = BufWriter::new(io::stdout());
+    for line in lines {
+        writeln!(stdout, "{line}")?;
+    }
+    stdout.flush()
+}
+
+/// Replaces a file only once all of its new text is on the disk, since it may be the only copy.
+fn save(path: &Path, text: &str) -> io::Result<()> {
+    let existing = fs::metadata(path).ok();
+    let target = match &existing {
+        None => path.to_path_buf(),
+        Some(metadata) if metadata.is_file() => fs::canonicalize(path)?,
+        // A device or a pipe, such as /dev/null, mustn't be replaced.
+        Some(_) => return fs::write(path, text),
+    };
+
+    let mut draft = target.clone().into_os_string();
+    draft.push(format!(".{}.tmp", process::id()));
+    let mut file = File::create(&draft)?;
+    let saved = existing
+        .map_or(Ok(()), |metadata| {
+            file.set_permissions(metadata.permissions())
+        })
+        .and_then(|()| file.write_all(text.as_bytes()))
+        .and_then(|()| file.sync_all())
+        .and_then(|()| fs::rename(&draft, &target));
+    if saved.is_err() {
+        let _ = fs::remove_file(&draft);
+    }
+    saved
 }
 
 fn read(path: &Path) -> Result<String, String> {

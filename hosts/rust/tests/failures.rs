@@ -18,7 +18,9 @@ fn run(test: &str, css: &str, script: &str) -> Outcome {
     fs::write(folder.join("table.txt"), "a btn\nb btn").unwrap();
     fs::write(folder.join("in.css"), css).unwrap();
     let script = format!(r#"merge() {{ exec "$0" table.txt in.css in.css; }}; {script}"#);
-    let output = Command::new("sh")
+    // A shell can't restore a signal that its caller ignores.
+    let output = Command::new("env")
+        .args(["--default-signal=XFSZ", "sh"])
         .args(["-c", &script, env!("CARGO_BIN_EXE_merge-classes")])
         .current_dir(&folder)
         .output()
@@ -62,4 +64,13 @@ fn wherever_writing_stops_the_stylesheet_is_all_old_or_all_new() {
             }
         }
     }
+}
+
+#[test]
+fn saving_keeps_links_and_permissions_and_leaves_no_draft() {
+    let script = "mv in.css real.css; ln -s real.css in.css; chmod 700 real.css
+        (trap '' XFSZ; ulimit -f 0; merge); (merge)
+        test -L in.css && test -x real.css && test $(ls | wc -l) = 3";
+    let outcome = run("link", ".a{}", script);
+    assert_eq!(outcome, (Some(0), ".btn{}".to_string()));
 }
