@@ -60,25 +60,31 @@ pub fn judge(entries: [Entry]) -> Verdict {
   Verdict { winner, losers }
 }
 
-// Leaves out each entry that its own old selector overrode with the same property. That changes no
-// verdict, and saves expanding it, which for `all` takes a step for each other property.
-pub fn without_overridden(entries: [Entry]) -> List<Entry> {
+// Leaves out each entry for `property` that its own old selector overrode with another. That
+// changes no verdict.
+pub fn without_overridden(entries: [Entry], property: Str) -> List<Entry> {
   claim every kept in result { entries.has(kept) }
   claim every entry in entries {
-    any kept in result {
-      kept.origin == entry.origin
-        and kept.property == entry.property
-        and outranks_or_ties(kept, entry)
+    result.has(entry) or any other in entries {
+      other.origin == entry.origin
+        and other.property == entry.property
+        and not outranks_or_ties(entry, other)
     }
   }
 
-  var strongest = Map<(Target, Text), Entry>()
+  var strongest = Map<Target, Entry>()
   for entry in entries {
-    key = (entry.origin, entry.property)
-    if not strongest.has(key) or beats(entry, strongest[key]) { strongest[key] = entry }
+    invariant every origin, best in strongest {
+      best.origin == origin and best.property == property and entries.has(best)
+    }
+
+    if entry.property != property { continue }
+    if not strongest.has(entry.origin) or beats(entry, strongest[entry.origin]) {
+      strongest[entry.origin] = entry
+    }
   }
 
-  entries.filter(entry => strongest[(entry.origin, entry.property)] == entry)
+  entries.filter(entry => entry.property != property or not beats(strongest[entry.origin], entry))
 }
 
 pub spec fn are_in_text_order(entries: [Entry]) -> Bool {

@@ -133,7 +133,8 @@ fn entries_by_longhand(tokens: Tokens, rules: [Rule], group: [Use]) -> Map<Text,
     every entry in listed { comes_from(entry, rules, tokens) }
   }
 
-  standing = cascade.without_overridden(entries_of(tokens, rules, group))
+  // An `all` makes an entry for each other property, so only one for each old selector is expanded.
+  standing = cascade.without_overridden(entries_of(tokens, rules, group), "all")
   rivals = Set.of(standing.map(entry => entry.property)).keys()
   var entries = Map<Text, List<Entry>>()
   for entry in standing {

@@ -5,15 +5,16 @@ import ./tokens { Run, Tokens }
 
 // Returns a spelling that's the same for all the ways to write a formula, or none if it's invalid.
 pub fn canonical(tokens: Tokens, run: Run) -> Text? {
-  var text = spelling.canonical_ignoring_case(tokens, run)
+  spelled = spelling.canonical_ignoring_case(tokens, run)
 
   // The sign of `+n` is a token of its own, but no whitespace may follow it.
-  if text.starts_with("+ n") and tokens.adjacent_kind(run.start + 1, run.end) == :name {
-    text = text["+ ".size..]
+  is_sign_adjacent = tokens.adjacent_kind(run.start + 1, run.end) == :name
+  text: Str = match spelled {
+    "odd" => "2n+1"
+    "even" => "2n"
+    _ if spelled.starts_with("+ n") and is_sign_adjacent => spelled.trim_prefix("+ ")
+    else => spelled
   }
-
-  if text == "odd" { text = "2n+1" }
-  if text == "even" { text = "2n" }
 
   (before_n, after_n) = text.cut('n')
   rest = after_n else return "+0n{try integer(text)}"

@@ -68,6 +68,8 @@ pub fn Terms.sum(edit self, first: Id, second: Id, bit: Size = 0) -> Id {
   }
 
   (first_halves, second_halves) = (@halves(first, bit), @halves(second, bit))
+
+  // allow(may-not-terminate): each level takes another bit, and two Ids differ in one of theirs.
   zeros = @sum(first_halves.0, second_halves.0, bit + 1)
   ones = @sum(first_halves.1, second_halves.1, bit + 1)
   @id(:split(zeros, ones, @size(first) + @size(second)))
@@ -83,6 +85,7 @@ fn Terms.halves(self, bag: Id, bit: Size) -> (Id, Id) {
 
 fn Terms.has(self, bag: Id, item: Id, bit: Size = 0) -> Bool {
   match @ids.key_at(bag) {
+    // allow(may-not-terminate): a bag was made after its halves, and is no deeper than an Id has bits.
     :split(zeros, ones, _) => @has(if has_bit(item, bit) { ones } else { zeros }, item, bit + 1)
     :copies(other, _) => other == item
     else => false
