@@ -37,7 +37,10 @@ pub fn find(tokens: Tokens, rules: [Rule], renames: Table) -> List<Contest> {
   var contests = List<Contest>()
   for _, group in uses_by_target(rules, renames) {
     is_newly_identical = group.any(use => use.origin != group[0].origin)
-    if is_newly_identical { contests.append(contests_among(tokens, rules, group)) }
+    has_several_rules = group.any(use => use.rule != group[0].rule)
+    if is_newly_identical and has_several_rules {
+      contests.append(contests_among(tokens, rules, group))
+    }
   }
 
   contests.sort_by(contest => {

@@ -50,6 +50,11 @@ fn many_declarations_for_a_repeated_selector() {
 }
 
 #[test]
+fn many_declarations_for_selectors_that_merge_within_their_rule() {
+    assert_linear(|n| numbered(".a .x#,.b .x#,", 0..n) + "p{" + &numbered("x#:1;", 0..n) + "}");
+}
+
+#[test]
 fn many_resets_of_many_properties() {
     assert_linear(|n| ".a{all:unset}".repeat(n) + ".b{" + &numbered("x#:1;", 0..n) + "}");
 }
