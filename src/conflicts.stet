@@ -121,8 +121,11 @@ fn Reporter.contender(self, entry: Entry) -> Contender {
 fn Reporter.enclosing(self, rule: Size) -> List<Text> {
   var preludes = List<Text>(), next: Size? = rule
   while next is some(at) {
+    decreases (next else -1) + 1
+
     if @rules[rule].subject != at { preludes.push(@rewritten(@rules[at].run)) }
     next = @rules[at].parent
+    if next is some(parent) and parent >= at { panic("a rule comes after the one around it") }
   }
 
   preludes.reverse()

@@ -38,7 +38,13 @@ pub data Invalid {}
 pub fn parse(tokens: Tokens, run: Run, is_relative: Bool) -> Selectors {
   var parser = Parser { tokens, pending: [PendingList { run, is_relative }] }
   var lists = List<List<Selector>>()
-  while lists.size < parser.pending.size { lists.push(parser.list(parser.pending[lists.size])) }
+  while lists.size < parser.pending.size {
+    decreases tokens.items.size + 1 - lists.size
+
+    if lists.size > tokens.items.size { panic("each inner list has a bracket of its own") }
+    lists.push(parser.list(parser.pending[lists.size]))
+  }
+
   Selectors { lists }
 }
 
@@ -116,6 +122,8 @@ fn Parser.selector(edit self, run: Run, is_relative: Bool) -> Selector {
   first = if is_relative { @combinator() } else { Combinator.descendant }
   var compounds = @compounds(first)
   while @at < @end {
+    decreases @end - @at
+
     combinator = @combinator()
     if combinator == :descendant and @adjacent(0) is not none { fail Invalid {} }
     compounds.append(@compounds(combinator))
@@ -125,6 +133,8 @@ fn Parser.selector(edit self, run: Run, is_relative: Bool) -> Selector {
 }
 
 fn Parser.combinator(edit self) -> Combinator {
+  claim @end == old @end and @at >= old @at
+
   if @eat([">", ">", ">"]) or @eat(["/", "deep", "/"]) { return :deep }
   if @eat([">"]) { return :child }
   if @eat(["+"]) { return :next_sibling }
@@ -134,6 +144,8 @@ fn Parser.combinator(edit self) -> Combinator {
 
 // Reads up to the next combinator. That's one Compound, and one more for each pseudo-element.
 fn Parser.compounds(edit self, combinator: Combinator) -> List<Compound> {
+  claim if succeeds { @end == old @end and @at > old @at }
+
   start = @at
   var done = List<Compound>(), current = Compound { combinator, simples: [] }
   if @qualified_name() is some(element) and element != "*" { current.simples.push(:other(element)) }

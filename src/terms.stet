@@ -5,6 +5,9 @@ import ./selectors { Combinator }
 
 pub type Id = Size
 
+// Any two Ids differ in one of their first this many bits.
+const id_bits = 57
+
 // The empty bag. As a selector it's `*`, which asks nothing of an element.
 pub const nothing: Id = 0
 
@@ -59,6 +62,9 @@ pub fn Terms.size(self, bag: Id) -> Size {
 
 // Returns the bag that has all that's in both. The work depends on the smaller one.
 pub fn Terms.sum(edit self, first: Id, second: Id, bit: Size = 0) -> Id {
+  require bit <= id_bits
+  decreases id_bits - bit
+
   if first == nothing { return second }
   if second == nothing { return first }
   if @ids.key_at(first) is :copies(item, count)
@@ -68,8 +74,6 @@ pub fn Terms.sum(edit self, first: Id, second: Id, bit: Size = 0) -> Id {
   }
 
   (first_halves, second_halves) = (@halves(first, bit), @halves(second, bit))
-
-  // allow(may-not-terminate): each level takes another bit, and two Ids differ in one of theirs.
   zeros = @sum(first_halves.0, second_halves.0, bit + 1)
   ones = @sum(first_halves.1, second_halves.1, bit + 1)
   @id(:split(zeros, ones, @size(first) + @size(second)))
@@ -84,8 +88,10 @@ fn Terms.halves(self, bag: Id, bit: Size) -> (Id, Id) {
 }
 
 fn Terms.has(self, bag: Id, item: Id, bit: Size = 0) -> Bool {
+  require bit <= id_bits
+  decreases id_bits - bit
+
   match @ids.key_at(bag) {
-    // allow(may-not-terminate): a bag was made after its halves, and is no deeper than an Id has bits.
     :split(zeros, ones, _) => @has(if has_bit(item, bit) { ones } else { zeros }, item, bit + 1)
     :copies(other, _) => other == item
     else => false
