@@ -38,6 +38,8 @@ pub data Merged {
 // Renames the classes in the selectors of `css`. Only a bad table makes it fail, and never bad CSS.
 export fn merge(css: Str, rows: [Rename]) -> Merged fails BadRename {
   claim succeeds == renames.is_valid_table(rows)
+
+  // No stylesheet makes it hang.
   claim terminates
 
   // Every byte outside the edits stays as it was.
