@@ -65,11 +65,9 @@ fn uses_by_target(rules: [Rule], renames: Table) -> Map<Target, List<Use>> {
   for index, rule in rules {
     subject = rule.subject else continue
     (old_context, context) = (before[index].context, after[index].context)
-    for member in if merged_contexts.has(context) {
-      members[subject]
-    } else {
-      merged_members[subject]
-    } {
+    is_merged = merged_contexts.has(context)
+    candidates = if is_merged { members[subject][..] } else { merged_members[subject][..] }
+    for member in candidates {
       origin = Target { context: old_context, selector: member.before }
       use = Use { origin, rule: index, selector: member.run }
       groups.get_or_insert(Target { context, selector: member.after }, []).push(use)

@@ -115,6 +115,8 @@ test are_identical {
   ".y .a => :has(&)", ":has(.y .b)"                          => false
   "@scope (p) to (> .a) => i", "@scope (p) to (& > .b) => i" => true
   ".x => @scope (.a) => i", "@scope (.x .b) => i"            => true
+  "@scope => .a", "@scope => .b"                             => true
+  "@scope => .a", "@scope (*) => .b"                         => false
   ".a => @scope", ".b => @scope"                             => true
   ".a => @scope", ".x => @scope"                             => false
   ".a, #x => i", ".a i"                                      => false
