@@ -52,6 +52,21 @@ fn an_unparsed_rule_is_copied_and_located() {
 }
 
 #[test]
+fn a_selector_on_the_class_attribute_is_copied_and_located() {
+    let css = r#"[class~="a"], .b { color: red }"#;
+    let outcome = run("attribute", "a btn\nb btn", css);
+    assert_eq!(
+        outcome.written.unwrap(),
+        r#"[class~="a"], .btn { color: red }"#
+    );
+    assert_eq!(
+        outcome.stdout,
+        "in.css:1:1: renaming a to btn changes what this attribute selector matches\n"
+    );
+    assert_eq!(outcome.code, 1);
+}
+
+#[test]
 fn a_bad_table_writes_nothing() {
     for (table, message) in [
         ("a b\nc", "table.txt: line 2 needs exactly two names\n"),
