@@ -2,6 +2,7 @@
 
 pub module
 
+import ./src/attributes
 import ./src/conflicts { Reporter }
 import ./src/contests
 import ./src/locations { Locator }
@@ -22,6 +23,7 @@ pub type Conflict = conflicts.Conflict
 pub type Contender = conflicts.Contender
 pub type Loser = conflicts.Loser
 pub type Precedence = conflicts.Precedence
+pub type AttributeSelector = attributes.AttributeSelector
 pub type Reason = preludes.Reason
 
 // A rule or a declaration that was copied untouched, so it may still have old class names.
@@ -33,6 +35,7 @@ pub data Merged {
   edits: List<Edit>,
   conflicts: List<Conflict>,
   unparsed: List<Unparsed>,
+  attribute_selectors: List<AttributeSelector>,
 }
 
 // Renames the classes in the selectors of `css`. Only a bad table makes it fail, and never bad CSS.
@@ -125,5 +128,5 @@ export fn merge(css: Str, rows: [Rename]) -> Merged fails BadRename {
 
   reporter = Reporter { tokens: source, locator, rules: sheet.rules, edits }
   found = contests.find(source, sheet.rules, new_names).map(contest => reporter.describe(contest))
-  Merged { css: rewriting.apply(css, edits), edits, conflicts: found, unparsed }
+  Merged { css: rewriting.apply(css, edits), edits, conflicts: found, unparsed, attribute_selectors: [] }
 }
