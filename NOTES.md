@@ -6,7 +6,7 @@
 - **Is `red` set differently from `red !important`?** Taken as yes, since the merged class then overrides rules that used to override one of the old classes.
 - **Does one bad declaration make its rule unparsable?** Taken as no. A browser drops just `*zoom: 1` and keeps the rule, so the rule is renamed, and just the declaration is located.
 - **Is a rule that's nested in a list identical to each of its flat forms?** Taken as no. CSS reads `.btn, .link { &:hover {} }` as `:is(.btn, .link):hover`, whose specificity comes from the whole list, so it isn't compared with `.btn:hover`.
-- **Should `[class~="a"]` be reported when `a` is renamed?** Taken as no, since it's not a class selector. It stops matching once the markup has the new name, and nobody is told. The alternative is to list such selectors in a report of their own.
+- **Is a selector on the class attribute reported in an unknown pseudo-class, as in `:unheard-of([class~="a"])`?** Taken as yes. A class there isn't renamed, but it is located, and staying silent could break rule 7.
 - **Should fallbacks be compared?** Taken as no. Values aren't checked, so the last one counts even if a browser would drop it. `.a { width: 1px; width: 2px\9 }` and `.b { width: 3px; width: 2px\9 }` then have no conflict, though today's browsers see one. Comparing whole lists of fallbacks would find it, but would also report overrides that were already there.
 - **Do prefixed and logical properties compete with the plain and physical ones?** Taken as no, since that depends on the browser and the writing mode. So `-webkit-transform` can override `transform`, and `margin-inline` can override `margin-left`, with no report.
 - **Is a rule unparsable if it's well formed, but a browser doesn't know it?** Taken as no, since browsers differ. So `.a:hovr`, `.a::before .b` and `@import 5;` aren't located, and the first two are renamed and can win a conflict.
@@ -18,6 +18,7 @@
 4. A rule that can't be parsed is copied untouched, and I'm told where it is.
 5. I hear of a conflict exactly when selectors that were different become identical, under the same conditions, and set a property differently.
 6. The winner that I'm told of is the one that importance, and then order, picks.
+7. If a row changes what a selector on the class attribute matches, I'm told where that selector is.
 
 ## Other rules
 Renaming:
@@ -27,6 +28,11 @@ Renaming:
 - Repeats aren't tidied: `.a, .b` becomes `.btn, .btn`.
 - The selectors in `@scope (…) to (…)` are renamed. `[class~="a"]`, `@supports selector(.a)` and `::view-transition-old(.a)` aren't.
 - The text has to be UTF-8. A byte order mark is kept, and takes no column. A line ends at LF, CR or CR LF.
+
+Selectors on the class attribute:
+- One is left as written. It's reported exactly when, for some row, there's an attribute value that it matches with the old name as one of the classes and not with the new name in its place, or the reverse.
+- That covers all six operators, escapes, the `i` flag, `[*|class…]` and `[|class…]`, wherever a class would be renamed. It leaves out unparsed parts, and attributes in a named namespace.
+- Each is reported once, with the first such row. Rows are judged one at a time, and the `i` flag ignores the case of ASCII letters alone.
 
 Conflicts:
 - Selectors are identical whatever their whitespace, comments, escapes and quotes, the case of their element, attribute and pseudo-class names, how an `:nth-child()` formula is written, and the order within a compound or a list of selectors. `.btn.btn` isn't `.btn`, since it's more specific. Other arguments are compared like values, so `:dir(RTL)` isn't `:dir(rtl)`.

@@ -126,7 +126,14 @@ export fn merge(css: Str, rows: [Rename]) -> Merged fails BadRename {
     Unparsed { location: locator.locate(part.run), reason: part.reason }
   })
 
+  attribute_selectors = attributes.affected(sheet.brackets, rows, locator)
   reporter = Reporter { tokens: source, locator, rules: sheet.rules, edits }
   found = contests.find(source, sheet.rules, new_names).map(contest => reporter.describe(contest))
-  Merged { css: rewriting.apply(css, edits), edits, conflicts: found, unparsed, attribute_selectors: [] }
+  Merged {
+    css: rewriting.apply(css, edits),
+    edits,
+    conflicts: found,
+    unparsed,
+    attribute_selectors,
+  }
 }

@@ -32,6 +32,15 @@ pub data Selector { run: Run, is_relative: Bool, compounds: List<Compound> }
 // no depth of nesting needs recursion.
 pub data Selectors { lists: List<List<Selector>> }
 
+// In order, these are `=`, `~=`, `|=`, `^=`, `$=` and `*=`.
+pub type Operator = equals | has_word | dash_match | starts_with | ends_with | contains
+
+// `value` has no escapes or quotes. `flag` is `i`, `s` or empty.
+pub data Comparison { operator: Operator, value: Text, flag: Text }
+
+// Such as `[href]` or `[type="a" i]`. `name` is in its canonical spelling, with any namespace.
+pub data Attribute { name: Text, comparison: Comparison? }
+
 pub data Invalid {}
 
 // A relative selector may begin with a combinator, as it does in a nested rule.
@@ -55,22 +64,22 @@ pub fn class_names(tokens: Tokens, run: Run) -> List<Size> {
     result.has(at) == outline.is_class_after(tokens, run.start, at)
   }
 
+  selector_tokens(tokens, run).filter_map(at => {
+    is_dot = tokens.items[at].kind == :mark('.')
+    if is_dot and tokens.adjacent_kind(at + 1, run.end) == :name { at + 1 } else { none }
+  })
+}
+
+// Returns the index of each `[`, in the same places.
+pub fn brackets(tokens: Tokens, run: Run) -> List<Size> {
+  selector_tokens(tokens, run).filter(at => tokens.items[at].kind == :mark('['))
+}
+
+// Returns the index of each token that isn't in a view transition's parentheses.
+fn selector_tokens(tokens: Tokens, run: Run) -> List<Size> {
   var found = List<Size>(), at = run.start
   while at < run.end {
-    invariant every opener in run.start..at {
-      group_end(tokens.items, opener) <= at or argument_of(tokens, opener) != :transition
-    }
-
-    invariant every class in found {
-      class <= at and class < run.end and outline.is_class_after(tokens, run.start, class)
-    }
-
-    invariant every class in run.start..min(at + 1, run.end) {
-      if outline.is_class_after(tokens, run.start, class) { found.has(class) }
-    }
-
-    kind = tokens.items[at].kind
-    if kind == :mark('.') and tokens.adjacent_kind(at + 1, run.end) == :name { found.push(at + 1) }
+    found.push(at)
     at = if argument_of(tokens, at) == :transition { tokens.after(at) } else { at + 1 }
   }
 
@@ -177,7 +186,7 @@ fn Parser.simple(edit self) -> Simple {
     :mark('.') if @adjacent(0) == :name => :class(@name())
     :mark('&') => :parent
     :mark(':') => @pseudo(":")
-    :mark('[') => :other(attribute(@tokens, @tokens.inside(at) else fail Invalid {}))
+    :mark('[') => :other(attribute(@tokens, at).spelled())
     :hash if names.starts_name(@tokens.written(at), 1) => :other("#{@tokens.meaning(at)}")
     else => fail Invalid {}
   }
@@ -227,22 +236,35 @@ fn classless(tokens: Tokens, run: Run) -> Text {
   spelling.canonical(tokens, run)
 }
 
-// Spells what's between the brackets of `[href]` or `[type="a" i]`.
-fn attribute(tokens: Tokens, inside: Run) -> Text {
+// Reads the attribute selector whose `[` is at `at`.
+pub fn attribute(tokens: Tokens, at: Size) -> Attribute {
+  inside = tokens.inside(at) else fail Invalid {}
   var parser = Parser { tokens, pending: [], at: inside.start, end: inside.end }
   name = parser.qualified_name() else fail Invalid {}
   if tokens.items[parser.at - 1].kind == :mark('*') { fail Invalid {} }
-  if parser.peek() is none { return "[{name}]" }
+  if parser.peek() is none { return Attribute { name, comparison: none } }
 
-  comparison = tokens.written(parser.at)
-  is_partial = comparison is "~" | "|" | "^" | "$" | "*" and parser.eat([comparison, "="])
-  if not is_partial and not parser.eat(["="]) { fail Invalid {} }
+  operator = parser.operator() else fail Invalid {}
   if parser.peek() is not some(:name | :string) { fail Invalid {} }
 
-  value = spelling.quoted(tokens, parser.advance())
+  value = tokens.meaning(parser.advance())
   flag = if parser.peek() == :name { parser.name().lower_ascii() } else { "" }
   if flag is not "" | "i" | "s" or parser.peek() is not none { fail Invalid {} }
-  "[{name}{comparison}{value}{flag}]"
+  Attribute { name, comparison: Comparison { operator, value, flag } }
+}
+
+fn Parser.operator(edit self) -> Operator? {
+  if @eat(["="]) { return :equals }
+  if @eat(["~", "="]) { return :has_word }
+  if @eat(["|", "="]) { return :dash_match }
+  if @eat(["^", "="]) { return :starts_with }
+  if @eat(["$", "="]) { return :ends_with }
+  if @eat(["*", "="]) { :contains } else { none }
+}
+
+fn Attribute.spelled(self) -> Text {
+  Comparison { operator, value, flag } = @comparison else return "[{@name}]"
+  "[{@name} {operator.name} '{names.escape(value)}'{flag}]"
 }
 
 // Reads an element's or an attribute's name, with any namespace, as in `a`, `*`, `svg|a` or `|a`.

@@ -12,8 +12,7 @@ pub fn canonical_ignoring_case(tokens: Tokens, run: Run) -> Text {
   words(tokens, run).map(word => names.fold_case(word)).join(" ")
 }
 
-// Puts a string, or a name that stands for one, in quotes.
-pub fn quoted(tokens: Tokens, at: Size) -> Text { "'{names.escape(tokens.meaning(at))}'" }
+fn quoted(tokens: Tokens, at: Size) -> Text { "'{names.escape(tokens.meaning(at))}'" }
 
 fn words(tokens: Tokens, run: Run) -> List<Text> {
   List.filled_by(run.end - run.start, index => word(tokens, run.start + index, run.end))

@@ -40,10 +40,12 @@ pub fn Rule.selector_runs(self) -> List<Run> {
 
 pub data Skipped { run: Run, reason: Reason }
 
-// Each list is in the order of the text. `classes` has the index of each token that names a class.
+// Each list is in the order of the text. `classes` has the index of each token that names a class,
+// and `brackets` of each `[` in a selector.
 pub data Stylesheet {
   rules: List<Rule> = [],
   classes: List<Size> = [],
+  brackets: List<Size> = [],
   skipped: List<Skipped> = [],
 }
 
@@ -104,7 +106,11 @@ pub fn parse(tokens: Tokens) -> Stylesheet {
     match take item {
       :rule(prelude, body) => {
         has_selectors = prelude is :style(_) | :scope(_, _)
-        if has_selectors { sheet.classes.append(selectors.class_names(tokens, head)) }
+        if has_selectors {
+          sheet.classes.append(selectors.class_names(tokens, head))
+          sheet.brackets.append(selectors.brackets(tokens, head))
+        }
+
         subject = if has_selectors { sheet.rules.size } else { block.subject }
         sheet.rules.push(Rule { parent: block.rule, subject, prelude, run: head })
         inner = Block { rule: sheet.rules.size - 1, subject, end: body.end }

@@ -115,6 +115,13 @@ fn report(input: &Path, merged: &Merged) -> Vec<String> {
             explain(&part.reason)
         ));
     }
+    for selector in &merged.attribute_selectors {
+        let place = place(input, &selector.location);
+        lines.push(format!(
+            "{place}: renaming {} to {} changes what this attribute selector matches",
+            selector.old_name, selector.new_name
+        ));
+    }
     lines
 }
 

@@ -76,7 +76,7 @@ const SURROUNDINGS: [fn(usize) -> String; 7] = [
 ];
 
 /// Each kind of thing that a block can have many of.
-const CONTENTS: [&str; 9] = [
+const CONTENTS: [&str; 10] = [
     "x#:1;",
     "all:unset;x#:1;",
     "@media x#{top:1}",
@@ -86,6 +86,7 @@ const CONTENTS: [&str; 9] = [
     "&.x#{top:1}",
     "&&.x#{top:1}",
     ".x# :not(&){top:1}",
+    "[class='a x#']{top:1}",
 ];
 
 #[test]

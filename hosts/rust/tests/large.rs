@@ -38,6 +38,15 @@ fn many_rules_for_one_selector() {
 }
 
 #[test]
+fn many_selectors_on_the_class_attribute() {
+    let long = format!("[class='{}b']{{}}", numbered(|n| format!("x{n} ")));
+    let css = numbered(|n| format!("[class*='x{n} a' i],")) + &long;
+    let found = merged(&css).attribute_selectors;
+    assert_eq!(found.len(), COUNT + 1);
+    assert_eq!(found[COUNT].old_name, "b");
+}
+
+#[test]
 fn deeply_nested_rules() {
     for opening in [
         numbered(|n| format!("@media (width:{n}px){{")),
