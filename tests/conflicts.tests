@@ -191,3 +191,35 @@ test "`&` competes with its one parent, wherever that's written out" {
   expect report(`.a { && { top: 1 } } .b.b { top: 2 }`).size == 1
   expect report(`.x .a { :not(&) { top: 1 } } :not(.x .b) { top: 2 }`).size == 1
 }
+
+fn invalid_declarations(css: Str) -> List<Text> {
+  unparsed = merge(css, []).unparsed
+  expect unparsed.all(part => part.reason == :invalid_declaration)
+  unparsed.map(part => "{css[part.location.start..part.location.end]}")
+}
+
+test "a hack for an old browser doesn't hide a conflict" {
+  css = `.a{width:1px;width:2px\9}.b{width:3px;width:2px\9}`
+  rows = ["a", "b"].map(old_name => Rename { old_name, new_name: "btn" })
+  expect report(css) == [".btn width: .b 3px beats .a 1px by order"]
+  expect invalid_declarations(css) == [`width:2px\9`, `width:2px\9`]
+  expect merge(css, rows).css == `.btn{width:1px;width:2px\9}.btn{width:3px;width:2px\9}`
+}
+
+test "a hack for an old browser doesn't make a conflict" {
+  (css, hack) = each(
+    (`.a{color:red}.b{color:red;color:blue \9}`, `color:blue \9`),
+    (`.a{top:1px;top:2px\0/}.b{top:1px}`, `top:2px\0/`),
+    (`.a{top:1px}.b{top:2px\9 !important}`, `top:2px\9 !important`),
+  )
+
+  expect report(css) == []
+  expect invalid_declarations(css) == [hack]
+}
+
+test "a string or a custom property isn't a hack" {
+  css = `.a{content:"\9";--v:1\9}.b{content:"x";--v:2}`
+  expect invalid_declarations(css) == []
+  expect report(css)
+    == [`.btn content: .b "x" beats .a "\9" by order`, `.btn --v: .b 2 beats .a 1\9 by order`]
+}
