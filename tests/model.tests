@@ -122,9 +122,9 @@ test "the result is the same stylesheet, written with the new names" (
   expect merged.unparsed.all(part => css[part.location.start..part.location.end] == broken_rule)
 }
 
-test "the conflicts are exactly the styles that change" (rules: [Rule], renames: Table) {
+fn reported_losses(css: Str, renames: Table) -> List<(Int, Int, Bool)> {
   var losses = List<(Int, Int, Bool)>()
-  for conflict in merge(write(rules, unchanged), rows_of(renames)).conflicts {
+  for conflict in merge(css, rows_of(renames)).conflicts {
     expect not conflict.losers.is_empty()
     for loser in conflict.losers {
       losses.push(
@@ -133,7 +133,44 @@ test "the conflicts are exactly the styles that change" (rules: [Rule], renames:
     }
   }
 
-  expect losses.sorted() == expected_losses(rules, renames)
+  losses.sorted()
+}
+
+test "the conflicts are exactly the styles that change" (rules: [Rule], renames: Table) {
+  expect reported_losses(write(rules, unchanged), renames) == expected_losses(rules, renames)
+}
+
+// Ways to write a declaration so that a browser drops it. `%` stands for its property and value.
+table Flaw   | pattern: Str {
+  starred    | "*%"
+  stray_bang | "% !ie"
+  nine       | `%\9`
+  late_nine  | `% \9 `
+  zero       | `%\0`
+  slash      | `%\0/`
+}
+
+test "a declaration that a browser drops is located, and never wins, loses or hides a conflict" (
+  rules: [Rule],
+  renames: Table,
+  dropped: [(Declaration, Flaw); 5],
+) {
+  var inserted = List<Text>()
+  css = write(rules, unchanged)
+    .lines()
+    .map(line => {
+      (kept, rest) = line.cut(';')
+      after = rest else return "{line}"
+      (declaration, flaw) = dropped[inserted.size % dropped.size]
+      written = flaw.pattern.replace("%", "{declaration.property.name}: {declaration.value.name}")
+      inserted.push(written + if declaration.is_important { "!important;" } else { ";" })
+      "{kept};{inserted[inserted.size - 1]}{after}"
+    })
+    .join("\n")
+
+  parts = merge(css, rows_of(renames)).unparsed.filter(part => part.reason == :invalid_declaration)
+  expect reported_losses(css, renames) == expected_losses(rules, renames)
+  expect parts.map(part => "{css[part.location.start..part.location.end]}") == inserted
 }
 
 const scraps = `.a|.a|.b|.a{|.b{|.a{top:1}|.b{top:2}|top:3|{|}|}|;|(|)|[|]|:is(|:|&|,|>| |'|\|/*|*/|url(|@media |@scope (|@layer|@x|--x:|!important|é`.split(

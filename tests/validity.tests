@@ -144,3 +144,27 @@ test "only a forgiving list may be empty, and only a child's position may have `
     expect is_located(":nth-{name}(2 of)" + `{}`)
   }
 }
+
+// Every list of at most `count` of the pieces.
+fn lists_of(pieces: [Str], count: Size) -> List<List<Text>> {
+  var lists: List<List<Text>> = [[]]
+  for _ in 0..count {
+    lists = [[]] + lists.flat_map(list => pieces.map(piece => list + ["{piece}"]))
+  }
+
+  lists
+}
+
+test "a declaration is invalid just if its value ends in a hack, unless its property is custom" {
+  start = each("x", "2px", "50%", "#fff", "f(x)", "url(x)", `"x"`)
+  ending = each("", ";", "!important", "! IMPORTANT ;")
+  blanks = [" ", "\r\n", `/* \9 */`]
+  others = [`\9`, `\0`, "/", "9", "0", `\\`, `\ `, `"\9"`, `(\0/)`]
+  for pieces in lists_of(blanks[..] + others, 3) {
+    size = (pieces.find_last_where(piece => not blanks.has(piece)) else -1) + 1
+    is_hack = pieces[..size] is [.., `\9` | `\0`] | [.., `\0`, "/"]
+    value = start + pieces.join("") + ending
+    expect (value, is_parsed(`p { top: ` + value + `}`)) == (value, not is_hack)
+    expect (value, is_parsed(`p { --x: ` + value + `}`)) == (value, true)
+  }
+}
