@@ -7,7 +7,6 @@
 - **Does one bad declaration make its rule unparsable?** Taken as no. A browser drops just `*zoom: 1` and keeps the rule, so the rule is renamed, and just the declaration is located.
 - **Is a rule that's nested in a list identical to each of its flat forms?** Taken as no. CSS reads `.btn, .link { &:hover {} }` as `:is(.btn, .link):hover`, whose specificity comes from the whole list, so it isn't compared with `.btn:hover`.
 - **Is a selector on the class attribute reported in an unknown pseudo-class, as in `:unheard-of([class~="a"])`?** Taken as yes. A class there isn't renamed, but it is located, and staying silent could break rule 7.
-- **Should fallbacks be compared?** Taken as no. Values aren't checked, so the last one counts even if a browser would drop it. `.a { width: 1px; width: 2px\9 }` and `.b { width: 3px; width: 2px\9 }` then have no conflict, though today's browsers see one. Comparing whole lists of fallbacks would find it, but would also report overrides that were already there.
 - **Do prefixed and logical properties compete with the plain and physical ones?** Taken as no, since that depends on the browser and the writing mode. So `-webkit-transform` can override `transform`, and `margin-inline` can override `margin-left`, with no report.
 - **Is a rule unparsable if it's well formed, but a browser doesn't know it?** Taken as no, since browsers differ. So `.a:hovr`, `.a::before .b` and `@import 5;` aren't located, and the first two are renamed and can win a conflict.
 
@@ -19,6 +18,7 @@
 5. I hear of a conflict exactly when selectors that were different become identical, under the same conditions, and set a property differently.
 6. The winner that I'm told of is the one that importance, and then order, picks.
 7. If a row changes what a selector on the class attribute matches, I'm told where that selector is.
+8. A declaration that's reported as unparsed never wins, loses or hides a conflict.
 
 ## Other rules
 Renaming:
@@ -40,7 +40,7 @@ Conflicts:
 - As in CSS, `&` never stands for a pseudo-element, so `.a::before { &:hover {} }` isn't compared with `.a::before:hover`.
 - Conditions are compared by their tokens, in any order of nesting. `(min-width: 1px)` isn't `(width >= 1px)`. The case of names and strings matters only in `@container` and `@document`, and in names such as `--Wide`.
 - A class that already had the new name competes like any other.
-- Each old selector is represented by the declaration that it used to get, so fallbacks and overrides that were already there aren't reported.
+- Each old selector is represented by the declaration that it used to get, so overrides that were already there aren't reported. Fallbacks aren't compared: the last valid declaration counts, even if a browser wouldn't know its value.
 - A conflict between shorthands is reported once, however many longhands it's over. Losers that share a declaration are in the order of their selectors.
 - Values are compared by their tokens, ignoring the case of units, functions and hex colors. `red`, `RED` and `#f00` count as different. An id that looks like a hex color, as in `element(#Add)`, is taken for one.
 - `all` and the shorthands in src/shorthands.stet compete with the properties that they set. Their values aren't taken apart, so `margin: 0` is reported against `margin-top: 0`.
@@ -50,4 +50,6 @@ What can't be parsed:
 - One invalid selector leaves its whole rule untouched, with the rules inside it, even if it's in a forgiving list such as `:is(…)`. So does a dot in the argument of an unknown pseudo-class.
 - An unknown at-rule, such as `@mixin`, is untouched and located. So is a rule that's still open where the text ends.
 - So is a bad `@layer` or `@scope`, and an at-rule such as `@import` or `@font-face` that has a dot before its block or semicolon, where a class may be hiding. That includes `@import … scope(.a)`, but not a dot in `layer(…)` or `supports(…)`.
+- A declaration is invalid if its value, without any `!important`, ends in `\9`, `\0` or `\0/` outside a string, unless its property is custom. `\\9`, `\09` and `\0 /` don't count.
+- Declarations in an at-rule that has no selectors, such as `@font-face` or `@keyframes`, aren't looked at, so a hack there isn't located.
 - An unparsed rule takes no part in conflicts.

@@ -9,7 +9,7 @@ import ./tokens { Run, Tokens }
 pub type Reason =
   // The rule's selectors break the grammar, or have a dot in an unknown pseudo-class's argument.
   | invalid_selector
-  // It's not a property and a value, or it's where no declaration can be.
+  // It's not a property and a value, ends in a hack such as `\9`, or is where none can be.
   | invalid_declaration
   // The at-rule is a known one, but doesn't have that one's form.
   | invalid_at_rule

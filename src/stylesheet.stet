@@ -237,9 +237,21 @@ fn parse_declaration(tokens: Tokens, run: Run) -> Declaration? {
     tokens.items[run.end - 2].kind == :mark('!') and tokens.is_word(run.end - 1, "important")
 
   value = Run { start: run.start + 2, end: if is_important { run.end - 2 } else { run.end } }
-  if value.start == value.end and not is_custom_property(property) { return none }
+  is_dropped = value.start == value.end or ends_in_hack(tokens.text_of(value))
+  if is_dropped and not is_custom_property(property) { return none }
   if tokens.find_mark(value, stray_marks) < value.end { return none }
   Declaration { run, property, value, is_important }
+}
+
+// Only old versions of Internet Explorer keep a value that ends in `\9`, `\0` or `\0/`. A string
+// ends in its quote, so its contents never count.
+fn ends_in_hack(value: Str) -> Bool {
+  // An escape takes in the whitespace that follows it.
+  bare = value.trim_end_chars(names.whitespace)
+  before = bare.strip_suffix("9") else bare.strip_suffix("0") else bare.strip_suffix("0/") else ""
+
+  // Two backslashes only stand for one.
+  (before.size - before.trim_end_chars("\\").size) % 2 == 1
 }
 
 fn starts_declaration(tokens: Tokens, run: Run) -> Bool {
