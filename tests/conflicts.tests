@@ -223,3 +223,17 @@ test "a string or a custom property isn't a hack" {
   expect report(css)
     == [`.btn content: .b "x" beats .a "\9" by order`, `.btn --v: .b 2 beats .a 1\9 by order`]
 }
+
+test "`:where()` doesn't compete with `:is()`, which is more specific" {
+  expect report(`.a:is(.x, .y){color:red} .b:where(.x, .y){color:blue}`) == []
+}
+
+test "`&` counts in an argument's argument" {
+  expect report(`.a{ :is(.x, :not(&)){color:red} } :is(.x, :not(.b)){color:blue}`)
+    == [":is(.x, :not(.btn)) color: :is(.x, :not(.b)) blue beats :is(.x, :not(&)) red by order"]
+}
+
+test "a scope's limit is relative to its root, and not to the rule around it" {
+  css = `.p{ @scope (.a) to (.x){ i{color:red} } } @scope (.p .b) to (.x){ i{color:blue} }`
+  expect report(css) == ["@scope (.p .btn) to (.x) / i color: i blue beats i red by order"]
+}
