@@ -173,3 +173,25 @@ test "positions are identical just if their formulas have the same numbers" {
     }
   }
 }
+
+test "lists of selectors are identical just if the same pseudo-class has the same selectors" {
+  plain = ":is :where :not :has :matches :any :-webkit-any :current :past :future :host"
+  rarer = ":host-context :global :local :deep ::v-deep ::slotted ::cue ::cue-region"
+  openings = "{plain} {rarer}".words().map(name => "{name}(")
+    + [":nth-child(2 of ", ":nth-child(3 of ", ":nth-last-child(2 of "]
+
+  // Each pair is two ways to write one list.
+  lists = [(".a", ".b, .a"), (".a, .x", ".x, .b"), (".a, .y", ".y, .b, .y"), (".x .a", ".x .b")]
+  pairs = openings.flat_map(opening => {
+    lists.map(((one, other)) => ("p{opening}{one})", "p{opening}{other})"))
+  })
+
+  for at, (first, _) in pairs {
+    for other_at, (_, second) in pairs {
+      expect (first, second, are_identical(first, second)) == (first, second, at == other_at)
+    }
+
+    // Only `:is()` of one selector can be written without its parentheses.
+    expect (first, are_identical(first, "p.b")) == (first, first == "p:is(.a)")
+  }
+}
