@@ -6,9 +6,9 @@ fn nested(preludes: Str) -> Text {
   preludes.replace("=>", `{`) + `{ top: 0 }` + `}`.repeat(preludes.count("=>"))
 }
 
-// Whether two rules are for the same elements, once `.b` is renamed to `.a`.
-fn are_identical(first: Str, second: Str) -> Bool {
-  css = nested(first) + nested(second)
+// Says what elements each rule is for, once `.b` is renamed to `.a`.
+fn targets(rules: [Text]) -> List<(Context, List<Id>)> {
+  css = rules.map(rule => nested(rule)).join("")
   sheet = stylesheet.parse(Tokens(css))
   identities = identify(sheet.rules, Table([Rename { old_name: "b", new_name: "a" }]))
   var found = List<(Context, List<Id>)>()
@@ -18,6 +18,11 @@ fn are_identical(first: Str, second: Str) -> Bool {
     }
   }
 
+  found
+}
+
+fn are_identical(first: Str, second: Str) -> Bool {
+  found = targets([first, second])
   found[0] == found[1]
 }
 
@@ -193,5 +198,42 @@ test "lists of selectors are identical just if the same pseudo-class has the sam
 
     // Only `:is()` of one selector can be written without its parentheses.
     expect (first, are_identical(first, "p.b")) == (first, first == "p:is(.a)")
+  }
+}
+
+// Ways to put a selector, `%`, inside a larger one.
+const holders = [
+  ":not(%)",
+  ":is(.x, %)",
+  ":where(%, .x)",
+  ":has(> %)",
+  ":nth-child(2 of % i)",
+  ":not(.x):is(p %)",
+  ":not(%):not(.x) i",
+  ":not(.x) > %",
+]
+
+// Every selector that has a `%` in at most `depth` holders.
+fn patterns(depth: Size) -> List<Text> {
+  var found: List<Text> = ["%"]
+  for _ in 0..depth {
+    found = ["%"] + found.flat_map(inner => holders.map(holder => holder.replace("%", inner)))
+  }
+
+  found
+}
+
+test "a nested selector is under its parent just if it has no `&`, however deep that is" {
+  parent = each(".a", ".a, #y")
+  between = each("", "@media x =>", "@layer x =>", "@layer =>")
+  for pattern in patterns(3) {
+    (with_parent, without) = (pattern.replace("%", "&"), pattern.replace("%", ".z"))
+    flat = pattern.replace("%", ":is({parent})")
+    found = targets([
+      "{parent} => {between} {with_parent}, {without}, + {with_parent}",
+      "{flat}, :is({parent}) {without}, :is({parent}) + {flat}",
+    ])
+
+    expect (pattern, found[0].1) == (pattern, found[1].1)
   }
 }
