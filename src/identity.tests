@@ -237,3 +237,52 @@ test "a nested selector is under its parent just if it has no `&`, however deep 
     expect (pattern, found[0].1) == (pattern, found[1].1)
   }
 }
+
+// Each pair is two ways to write one thing. In a root, `%` stands for the rule around the scope.
+const roots = [
+  (".a", "% .b"),
+  ("> .a", "% > .b"),
+  ("&.a", "%.b"),
+  (".a, :not(&)", ":not(%), % .b, % .a"),
+  (".a, .x", "% .x, % .b"),
+]
+
+const limits = [
+  ("", ""),
+  ("to (.x)", "to (& .x)"),
+  ("to (> .x)", "to (& > .x)"),
+  ("to (.p .x)", "to (& .p .x)"),
+  ("to (:not(&))", "to (:not(&, &))"),
+  ("to (.x, .a)", "to (.b, .x, .a)"),
+]
+
+const contents = [("", "=> &"), ("=> i", "=> & i"), ("=> .p", "=> & .p"), ("=> i &", "=> i :is(&)")]
+
+test "only a scope's root depends on the rule around it, and every part of a scope counts" {
+  (outer, parent, meaning) = each(
+    ("", ".p", ".p"),
+    ("", ".p, #q", ":is(.p, #q)"),
+    ("", ".p => .q", ".p .q"),
+    ("@media x =>", ".p => @media x", ".p"),
+    ("@scope (o) to (.y) =>", ".p", "& .p"),
+  )
+
+  var inside = List<Text>(), flat = List<Text>()
+  for root in roots {
+    for limit in limits {
+      for content in contents {
+        inside.push("{outer} {parent} => @scope ({root.0}) {limit.0} {content.0}")
+        flat_root = root.1.replace("%", meaning)
+        flat.push("{outer} @scope ({flat_root}) {limit.1} {content.1}")
+      }
+    }
+  }
+
+  found = targets(inside + flat)
+  for at, first in inside {
+    for other_at, second in flat {
+      is_identical = found[at] == found[inside.size + other_at]
+      expect (first, second, is_identical) == (first, second, at == other_at)
+    }
+  }
+}
