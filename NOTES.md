@@ -1,14 +1,7 @@
 # Notes
 
 ## Open questions about the spec
-- **Do two stylesheets compete?** The library takes one text, and finds the conflicts inside it. To compare several files, join them in the order in which the page loads them, without their byte order marks.
-- **Is a cascade layer an enclosing condition?** Taken as yes. Rules in different layers aren't compared, since the layers would decide between them, and not just importance and order.
-- **Is `red` set differently from `red !important`?** Taken as yes, since the merged class then overrides rules that used to override one of the old classes.
-- **Does one bad declaration make its rule unparsable?** Taken as no. A browser drops just `*zoom: 1` and keeps the rule, so the rule is renamed, and just the declaration is located.
-- **Is a rule that's nested in a list identical to each of its flat forms?** Taken as no. CSS reads `.btn, .link { &:hover {} }` as `:is(.btn, .link):hover`, whose specificity comes from the whole list, so it isn't compared with `.btn:hover`.
 - **Is a selector on the class attribute reported in an unknown pseudo-class, as in `:unheard-of([class~="a"])`?** Taken as yes. A class there isn't renamed, but it is located, and staying silent could break rule 7.
-- **Do prefixed and logical properties compete with the plain and physical ones?** Taken as no, since that depends on the browser and the writing mode. So `-webkit-transform` can override `transform`, and `margin-inline` can override `margin-left`, with no report.
-- **Is a rule unparsable if it's well formed, but a browser doesn't know it?** Taken as no, since browsers differ. So `.a:hovr`, `.a::before .b` and `@import 5;` aren't located, and the first two are renamed and can win a conflict.
 
 ## Rules that must always hold
 1. Only whole class names in selectors change, and only as my table says.
@@ -35,21 +28,28 @@ Selectors on the class attribute:
 - Each is reported once, with the first such row. Rows are judged one at a time, and the `i` flag ignores the case of ASCII letters alone.
 
 Conflicts:
+- They're found within one text. To compare several files, join them in the order in which the page loads them, without their byte order marks.
 - Selectors are identical whatever their whitespace, comments, escapes and quotes, the case of their element, attribute and pseudo-class names, how an `:nth-child()` formula is written, and the order within a compound or a list of selectors. `.btn.btn` isn't `.btn`, since it's more specific. Other arguments are compared like values, so `:dir(RTL)` isn't `:dir(rtl)`.
 - `&` is `:is(…)` of the selectors around it, and `:is(…)` of one selector is that selector. So a rule that's nested in one selector is identical to its flat form, and `:is(.btn, .btn)` to `.btn`. Two in one compound, as in `&&`, aren't written out if each has over 64 simple selectors.
+- A rule that's nested in a list isn't identical to its flat forms. `.btn, .link { &:hover {} }` is `:is(.btn, .link):hover`, so it isn't compared with `.btn:hover`.
 - As in CSS, `&` never stands for a pseudo-element, so `.a::before { &:hover {} }` isn't compared with `.a::before:hover`.
 - Conditions are compared by their tokens, in any order of nesting. `(min-width: 1px)` isn't `(width >= 1px)`. The case of names and strings matters only in `@container` and `@document`, and in names such as `--Wide`.
+- A cascade layer is an enclosing condition, so rules in different layers aren't compared.
 - A class that already had the new name competes like any other.
 - Each old selector is represented by the declaration that it used to get, so overrides that were already there aren't reported. Fallbacks aren't compared: the last valid declaration counts, even if a browser wouldn't know its value.
 - A conflict between shorthands is reported once, however many longhands it's over. Losers that share a declaration are in the order of their selectors.
 - Values are compared by their tokens, ignoring the case of units, functions and hex colors. `red`, `RED` and `#f00` count as different. An id that looks like a hex color, as in `element(#Add)`, is taken for one.
+- `red` is set differently from `red !important`.
 - `all` and the shorthands in src/shorthands.stet compete with the properties that they set. Their values aren't taken apart, so `margin: 0` is reported against `margin-top: 0`.
 - An older name, such as `word-wrap` or `grid-gap`, is the same property as the standard one.
+- Prefixed and logical properties don't compete with the plain and physical ones.
 
 What can't be parsed:
 - One invalid selector leaves its whole rule untouched, with the rules inside it, even if it's in a forgiving list such as `:is(…)`. So does a dot in the argument of an unknown pseudo-class.
 - An unknown at-rule, such as `@mixin`, is untouched and located. So is a rule that's still open where the text ends.
 - So is a bad `@layer` or `@scope`, and an at-rule such as `@import` or `@font-face` that has a dot before its block or semicolon, where a class may be hiding. That includes `@import … scope(.a)`, but not a dot in `layer(…)` or `supports(…)`.
+- A rule that's well formed is parsed, even if a browser wouldn't know it. So `.a:hovr`, `.a::before .b` and `@import 5;` aren't located, and the first two are renamed and can win a conflict.
+- One bad declaration, such as `*zoom: 1`, doesn't make its rule unparsable. The rule is renamed, and just the declaration is located.
 - A declaration is invalid if its value, without any `!important`, ends in `\9`, `\0` or `\0/` outside a string, unless its property is custom. `\\9`, `\09` and `\0 /` don't count.
 - Declarations in an at-rule that has no selectors, such as `@font-face` or `@keyframes`, aren't looked at, so a hack there isn't located.
 - An unparsed rule takes no part in conflicts.
