@@ -103,6 +103,29 @@ export fn merge(css: Str, rows: [Rename]) -> Merged fails BadRename {
     }
   }
 
+  // Each attribute selector that a row changes is reported, or is in a part that's unparsed.
+  claim if succeeds and Tokens(css) returns text {
+    every at, token in text.items {
+      if outline.is_attribute(text, at) and attributes.first_change(text, at, rows) is not none {
+        (any report in result.attribute_selectors {
+          attributes.is_report_of(report, text, at, rows)
+        })
+          or any part in result.unparsed {
+            part.location.start <= token.start and token.end <= part.location.end
+          }
+      }
+    }
+  }
+
+  // Nothing else is reported as one.
+  claim if succeeds and Tokens(css) returns text {
+    every report in result.attribute_selectors {
+      any at in 0..text.items.size {
+        outline.is_attribute(text, at) and attributes.is_report_of(report, text, at, rows)
+      }
+    }
+  }
+
   // Each conflict has a loser, and its winner beats each loser in the way that's reported.
   claim if succeeds {
     every conflict in result.conflicts { conflicts.is_fairly_won(conflict) }

@@ -4,7 +4,7 @@ import ./locations { Location, Locator }
 import ./names
 import ./renames { Rename }
 import ./selectors { Comparison, Operator }
-import ./tokens { Run, Tokens }
+import ./tokens { Run, Tokens, group_end }
 
 // A selector such as `[class^="btn-"]`, which was left as written, from its `[` to its `]`. The
 // names are those of the first row that changes what it matches.
@@ -12,15 +12,39 @@ pub data AttributeSelector { location: Location, old_name: Text, new_name: Text 
 
 // `brackets` has the index of each `[` in a selector.
 pub fn affected(brackets: [Size], rows: [Rename], locator: Locator) -> List<AttributeSelector> {
+  claim every report in result {
+    any at in brackets { is_report_of(report, locator.tokens, at, rows) }
+  }
+
+  claim every at in brackets {
+    if first_change(locator.tokens, at, rows) is not none {
+      any report in result { is_report_of(report, locator.tokens, at, rows) }
+    }
+  }
+
   var found = List<AttributeSelector>()
   for at in brackets {
-    comparison = class_comparison(locator.tokens, at) else continue
-    row = first_change(comparison, rows) else continue
+    row = first_change(locator.tokens, at, rows) else continue
     location = locator.locate(Run { start: at, end: locator.tokens.after(at) })
     found.push(AttributeSelector { location, old_name: row.old_name, new_name: row.new_name })
   }
 
   found
+}
+
+// The report runs from the bracket at `at` to the one that closes it, and has that selector's row.
+pub spec fn is_report_of(
+  report: AttributeSelector,
+  tokens: Tokens,
+  at: Int,
+  rows: [Rename],
+) -> Bool {
+  0 <= at < tokens.items.size
+    and report.location.start == tokens.items[at].start
+    and tokens.items.get(group_end(tokens.items, at) - 1)?.end == report.location.end
+    and first_change(tokens, at, rows) is some(row)
+    and report.old_name == row.old_name
+    and report.new_name == row.new_name
 }
 
 // An unknown pseudo-class's argument may have brackets that aren't an attribute selector.
@@ -29,7 +53,9 @@ fn class_comparison(tokens: Tokens, at: Size) -> Comparison? {
   if attribute.name is "class" | "|class" | "*|class" { attribute.comparison } else { none }
 }
 
-fn first_change(comparison: Comparison, rows: [Rename]) -> read Rename? {
+// Returns the first row that changes what the attribute selector at `at` matches.
+pub fn first_change(tokens: Tokens, at: Size, rows: [Rename]) -> Rename? {
+  comparison = try class_comparison(tokens, at)
   ignores_case = comparison.flag == "i"
   value = if ignores_case { comparison.value.lower_ascii() } else { comparison.value }
   tests = class_tests(comparison.operator, value)

@@ -10,37 +10,58 @@ const semicolon_or_block = ascii_set(";\{")
 
 // The token at `at` is a class's name in a selector, whether or not that selector is valid.
 pub spec fn is_class(tokens: Tokens, at: Int) -> Bool {
-  is_class_among(tokens, 0, tokens.items.size, is_nested: false, at: at)
+  is_in_selector(tokens, at) and selectors.is_class_name(tokens, at)
+}
+
+// The same, for the `[` of an attribute selector.
+pub spec fn is_attribute(tokens: Tokens, at: Int) -> Bool {
+  is_in_selector(tokens, at) and tokens.items.get(at)?.kind == :mark('[')
+}
+
+// The token at `at` is in a style rule's selectors, or in a scope's prelude.
+pub spec fn is_in_selector(tokens: Tokens, at: Int) -> Bool {
+  is_in_selector_among(tokens, 0, tokens.items.size, is_nested: false, at: at)
 }
 
 // The same, where `start..end` are the rules and declarations that are left of one block.
-pub spec fn is_class_among(tokens: Tokens, start: Int, end: Int, is_nested: Bool, at: Int) -> Bool {
+pub spec fn is_in_selector_among(
+  tokens: Tokens,
+  start: Int,
+  end: Int,
+  is_nested: Bool,
+  at: Int,
+) -> Bool {
   decreases max(at + 1 - start, 0)
 
   if not (0 <= start <= at < end <= tokens.items.size) { return false }
 
   first = tokens.items[start].kind
   is_filler = if is_nested { first == :mark(';') } else { first == :html_comment_mark }
-  if is_filler { return is_class_among(tokens, start + 1, end, is_nested, at) }
+  if is_filler {
+    return is_in_selector_among(tokens, start + 1, end, is_nested, at)
+  }
 
   ending = head_end(tokens, start, end, is_nested)
   if ending == end { return false }
 
   next = group_end(tokens.items, ending)
-  if at >= next { return is_class_among(tokens, next, end, is_nested, at) }
+  if at >= next {
+    return is_in_selector_among(tokens, next, end, is_nested, at)
+  }
+
   if tokens.items[ending].kind != :mark('{') { return false }
   if at < ending {
-    return has_selectors(tokens, start) and is_class_after(tokens, start, at)
+    return has_selectors(tokens, start) and is_in_selector_after(tokens, start, at)
   }
 
   block_end = tokens.items[ending].closer else end
-  holds_rules(tokens, start) and is_class_among(tokens, ending + 1, block_end, true, at)
+  holds_rules(tokens, start) and is_in_selector_among(tokens, ending + 1, block_end, true, at)
 }
 
 // The same, in selectors that begin at `start`.
-pub spec fn is_class_after(tokens: Tokens, start: Int, at: Int) -> Bool {
-  0 <= start < at and selectors.is_class_name(tokens, at) and every opener in start..at {
-    group_end(tokens.items, opener) < at or selectors.argument_of(tokens, opener) != :transition
+pub spec fn is_in_selector_after(tokens: Tokens, start: Int, at: Int) -> Bool {
+  0 <= start <= at < tokens.items.size and every opener in start..at {
+    group_end(tokens.items, opener) <= at or selectors.argument_of(tokens, opener) != :transition
   }
 }
 

@@ -59,26 +59,52 @@ pub fn parse(tokens: Tokens, run: Run, is_relative: Bool) -> Selectors {
 
 // Returns the index of each token that's a class's name, in selectors that `parse` accepts.
 pub fn class_names(tokens: Tokens, run: Run) -> List<Size> {
-  claim every at in result { run.start < at < run.end and is_class_name(tokens, at) }
+  claim every at in result { run.start <= at < run.end and is_class_name(tokens, at) }
   claim every at in run.start..run.end {
-    result.has(at) == outline.is_class_after(tokens, run.start, at)
+    result.has(at)
+      == (outline.is_in_selector_after(tokens, run.start, at) and is_class_name(tokens, at))
   }
 
-  selector_tokens(tokens, run).filter_map(at => {
-    is_dot = tokens.items[at].kind == :mark('.')
-    if is_dot and tokens.adjacent_kind(at + 1, run.end) == :name { at + 1 } else { none }
+  selector_tokens(tokens, run).filter(at => {
+    at > 0
+      and tokens.items[at - 1].kind == :mark('.')
+      and tokens.adjacent_kind(at, run.end) == :name
   })
 }
 
 // Returns the index of each `[`, in the same places.
 pub fn brackets(tokens: Tokens, run: Run) -> List<Size> {
+  claim every at in result { run.start <= at < run.end }
+  claim every at in run.start..run.end {
+    result.has(at)
+      == (outline.is_in_selector_after(tokens, run.start, at)
+        and tokens.items.get(at)?.kind == :mark('['))
+  }
+
   selector_tokens(tokens, run).filter(at => tokens.items[at].kind == :mark('['))
 }
 
 // Returns the index of each token that isn't in a view transition's parentheses.
 fn selector_tokens(tokens: Tokens, run: Run) -> List<Size> {
+  claim every at in result { run.start <= at < run.end }
+  claim every at in run.start..run.end {
+    result.has(at) == outline.is_in_selector_after(tokens, run.start, at)
+  }
+
   var found = List<Size>(), at = run.start
   while at < run.end {
+    invariant every opener in run.start..at {
+      group_end(tokens.items, opener) <= at or argument_of(tokens, opener) != :transition
+    }
+
+    invariant every done in found {
+      done < min(at, run.end) and outline.is_in_selector_after(tokens, run.start, done)
+    }
+
+    invariant every done in run.start..at {
+      if outline.is_in_selector_after(tokens, run.start, done) { found.has(done) }
+    }
+
     found.push(at)
     at = if argument_of(tokens, at) == :transition { tokens.after(at) } else { at + 1 }
   }

@@ -63,6 +63,10 @@ pub fn parse(tokens: Tokens) -> Stylesheet {
   // It finds just the classes that are in selectors, and all of them, outside what it skips.
   claim every class in result.classes { outline.is_class(tokens, class) }
   claim misses_no_class(tokens, result.classes, result.skipped, tokens.items.size)
+
+  // The same goes for attribute selectors.
+  claim every bracket in result.brackets { outline.is_attribute(tokens, bracket) }
+  claim misses_no_attribute(tokens, result.brackets, result.skipped, tokens.items.size)
   claim have_real_declarations(result.rules, tokens)
 
   var sheet = Stylesheet {}, at = 0
@@ -139,6 +143,19 @@ pub spec fn misses_no_class(tokens: Tokens, classes: [Size], skipped: [Skipped],
   every at in 0..end {
     if outline.is_class(tokens, at) {
       classes.has(at) or any part in skipped { part.run.start <= at < part.run.end }
+    }
+  }
+}
+
+pub spec fn misses_no_attribute(
+  tokens: Tokens,
+  brackets: [Size],
+  skipped: [Skipped],
+  end: Int,
+) -> Bool {
+  every at in 0..end {
+    if outline.is_attribute(tokens, at) {
+      brackets.has(at) or any part in skipped { part.run.start <= at < part.run.end }
     }
   }
 }

@@ -10,22 +10,22 @@ spec fn resumes_at(tokens: Tokens, block: Block, start: Int) -> Bool {
 
   0 <= start <= block.end <= tokens.items.size and every at in start..block.end {
     group_end(tokens.items, at) <= block.end
-      and outline.is_class(tokens, at)
-        == outline.is_class_among(tokens, start, block.end, block.rule is not none, at)
+      and outline.is_in_selector(tokens, at)
+        == outline.is_in_selector_among(tokens, start, block.end, block.rule is not none, at)
   }
 }
 
 // Each block is inside the one before, which goes on after its closing brace.
 spec fn are_open_blocks(tokens: Tokens, blocks: [Block]) -> Bool {
   blocks.size > 0 and blocks[0].end == tokens.items.size and every depth in 1..blocks.size {
-    not outline.is_class(tokens, blocks[depth].end)
+    not outline.is_in_selector(tokens, blocks[depth].end)
       and resumes_at(tokens, blocks[depth - 1], blocks[depth].end + 1)
   }
 }
 
 proof fn passes_filler(tokens: Tokens, block: Block, at: Size) {
   require resumes_at(tokens, block, at), at < block.end, is_filler(tokens, at, block)
-  claim resumes_at(tokens, block, at + 1) and not outline.is_class(tokens, at)
+  claim resumes_at(tokens, block, at + 1) and not outline.is_in_selector(tokens, at)
 }
 
 // `head` is all that comes before the block or the semicolon of one of `block`'s items.
@@ -45,7 +45,7 @@ proof fn passes_item(tokens: Tokens, block: Block, head: Run, next: Size) {
   require next == if head.end < block.end { group_end(tokens.items, head.end) } else { head.end }
   claim resumes_at(tokens, block, next)
   claim every at in head.start..next {
-    if outline.is_class(tokens, at) {
+    if outline.is_in_selector(tokens, at) {
       has_block(tokens, block, head) and outline.holds_rules(tokens, head.start)
     }
   }
@@ -56,10 +56,11 @@ proof fn enters_rule(tokens: Tokens, block: Block, head: Run, inner: Block) {
   require outline.holds_rules(tokens, head.start)
   require tokens.items[head.end].closer == inner.end, inner.rule is not none
   claim resumes_at(tokens, inner, head.end + 1)
-  claim not outline.is_class(tokens, head.end) and not outline.is_class(tokens, inner.end)
+  claim not outline.is_in_selector(tokens, head.end)
+    and not outline.is_in_selector(tokens, inner.end)
   claim every at in head.start..head.end {
-    outline.is_class(tokens, at)
+    outline.is_in_selector(tokens, at)
       == (outline.has_selectors(tokens, head.start)
-        and outline.is_class_after(tokens, head.start, at))
+        and outline.is_in_selector_after(tokens, head.start, at))
   }
 }
