@@ -140,6 +140,15 @@ export fn merge(css: Str, rows: [Rename]) -> Merged fails BadRename {
     every conflict in result.conflicts { conflicts.has_losers_in_order(conflict) }
   }
 
+  // A declaration that's reported as unparsed never wins or loses.
+  claim if succeeds {
+    every conflict in result.conflicts {
+      every part in result.unparsed {
+        conflicts.is_outside(conflict, part.location.start, part.location.end)
+      }
+    }
+  }
+
   new_names = Table(rows)
   source = Tokens(css)
   locator = Locator(source)
@@ -151,7 +160,22 @@ export fn merge(css: Str, rows: [Rename]) -> Merged fails BadRename {
 
   attribute_selectors = attributes.affected(sheet.brackets, rows, locator)
   reporter = Reporter { tokens: source, locator, rules: sheet.rules, edits }
-  found = contests.find(source, sheet.rules, new_names).map(contest => reporter.describe(contest))
+  contested = contests.find(source, sheet.rules, new_names)
+  prove every contest in contested {
+    every part in sheet.skipped { contests.is_outside(contest.verdict, part.run) }
+  }
+
+  found = contested.map(contest => reporter.describe(contest))
+  prove every conflict in found {
+    every part in sheet.skipped {
+      conflicts.is_outside(
+        conflict,
+        source.items[part.run.start].start,
+        source.items[part.run.end - 1].end,
+      )
+    }
+  }
+
   Merged {
     css: rewriting.apply(css, edits),
     edits,

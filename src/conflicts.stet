@@ -73,12 +73,29 @@ spec fn is_quoted(contender: Contender, tokens: Tokens) -> Bool {
   }
 }
 
+// Neither the winner nor any loser has a byte in `start..end`.
+pub spec fn is_outside(conflict: Conflict, start: Int, end: Int) -> Bool {
+  opaque
+
+  lies_outside(conflict.winner.location, start, end)
+    and every loser in conflict.losers { lies_outside(loser.contender.location, start, end) }
+}
+
+spec fn lies_outside(location: Location, start: Int, end: Int) -> Bool {
+  location.end <= start or end <= location.start
+}
+
 pub data Reporter { tokens: read Tokens, locator: read Locator, rules: [Rule], edits: [Edit] }
 
 pub fn Reporter.describe(self, contest: Contest) -> Conflict {
   proved require contests.is_decisive(contest.verdict, @tokens)
   proved require identical(@locator.tokens, @tokens)
   claim is_fairly_won(result) and quotes_the_text(result, @tokens) and has_losers_in_order(result)
+  claim every part: Run {
+    if part.start < part.end <= @tokens.items.size and contests.is_outside(contest.verdict, part) {
+      is_outside(result, @tokens.items[part.start].start, @tokens.items[part.end - 1].end)
+    }
+  }
 
   winner = contest.verdict.winner
   losers = contest.verdict.losers.map(entry => {

@@ -29,10 +29,27 @@ pub spec fn is_decisive(verdict: Verdict, tokens: Tokens) -> Bool {
     }
 }
 
+// All of its declarations are among those that were parsed.
+pub spec fn is_among(verdict: Verdict, rules: [Rule]) -> Bool {
+  is_parsed(verdict.winner, rules) and every loser in verdict.losers { is_parsed(loser, rules) }
+}
+
+// None of its declarations has a token in `part`.
+pub spec fn is_outside(verdict: Verdict, part: Run) -> Bool {
+  stylesheet.are_apart(verdict.winner.declaration.run, part)
+    and every loser in verdict.losers { stylesheet.are_apart(loser.declaration.run, part) }
+}
+
+spec fn is_parsed(entry: Entry, rules: [Rule]) -> Bool {
+  entry.rule < rules.size and rules[entry.rule].declarations.has(entry.declaration)
+}
+
 // Returns the contests that some old selector loses, in the order of their winners.
 pub fn find(tokens: Tokens, rules: [Rule], renames: Table) -> List<Contest> {
   proved require stylesheet.have_real_declarations(rules, tokens)
-  claim every contest in result { is_decisive(contest.verdict, tokens) }
+  claim every contest in result {
+    is_decisive(contest.verdict, tokens) and is_among(contest.verdict, rules)
+  }
 
   var contests = List<Contest>()
   for _, group in uses_by_target(rules, renames) {
@@ -102,11 +119,15 @@ fn merged<T: Key + Copy + Plain>(changes: [(T, T)]) -> Set<T> {
 // out.
 fn contests_among(tokens: Tokens, rules: [Rule], group: [Use]) -> List<Contest> {
   proved require stylesheet.have_real_declarations(rules, tokens)
-  claim every contest in result { is_decisive(contest.verdict, tokens) }
+  claim every contest in result {
+    is_decisive(contest.verdict, tokens) and is_among(contest.verdict, rules)
+  }
 
   var contests = Set<Contest>()
   for longhand, entries in entries_by_longhand(tokens, rules, group) {
-    invariant every contest in contests { is_decisive(contest.verdict, tokens) }
+    invariant every contest in contests {
+      is_decisive(contest.verdict, tokens) and is_among(contest.verdict, rules)
+    }
 
     verdict = cascade.judge(entries)
     if verdict.losers.is_empty() { continue }
@@ -123,8 +144,7 @@ fn contests_among(tokens: Tokens, rules: [Rule], group: [Use]) -> List<Contest> 
 }
 
 spec fn comes_from(entry: Entry, rules: [Rule], tokens: Tokens) -> Bool {
-  entry.rule < rules.size
-    and rules[entry.rule].declarations.has(entry.declaration)
+  is_parsed(entry, rules)
     and entry.property == shorthands.standard_name(entry.declaration.property)
     and entry.value == spelling.canonical(tokens, entry.declaration.value)
 }

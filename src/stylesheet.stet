@@ -68,6 +68,7 @@ pub fn parse(tokens: Tokens) -> Stylesheet {
   claim every bracket in result.brackets { outline.is_attribute(tokens, bracket) }
   claim misses_no_attribute(tokens, result.brackets, result.skipped, tokens.items.size)
   claim have_real_declarations(result.rules, tokens)
+  claim skips_no_declaration(result)
 
   var sheet = Stylesheet {}, at = 0
   var blocks: List<Block> = [Block { rule: none, subject: none, end: tokens.items.size }]
@@ -78,7 +79,7 @@ pub fn parse(tokens: Tokens) -> Stylesheet {
     }
 
     invariant every rule in sheet.rules {
-      every done in rule.declarations { done.run.start < at }
+      every done in rule.declarations { done.run.start < at and done.run.end <= at }
     }
 
     // The outline splits the rest of each open block into the same items as this loop will.
@@ -137,6 +138,18 @@ pub spec fn skips_no_class(sheet: Stylesheet) -> Bool {
   every part in sheet.skipped {
     every class in sheet.classes { class < part.run.start or part.run.end <= class }
   }
+}
+
+pub spec fn skips_no_declaration(sheet: Stylesheet) -> Bool {
+  every rule in sheet.rules {
+    every declaration in rule.declarations {
+      every part in sheet.skipped { are_apart(declaration.run, part.run) }
+    }
+  }
+}
+
+pub spec fn are_apart(one: Run, other: Run) -> Bool {
+  one.end <= other.start or other.end <= one.start
 }
 
 pub spec fn misses_no_class(tokens: Tokens, classes: [Size], skipped: [Skipped], end: Int) -> Bool {
