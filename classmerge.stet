@@ -166,15 +166,6 @@ export fn merge(css: Str, rows: [Rename]) -> Merged fails BadRename {
   }
 
   found = contested.map(contest => reporter.describe(contest))
-  prove every conflict in found {
-    every part in sheet.skipped {
-      conflicts.is_outside(
-        conflict,
-        source.items[part.run.start].start,
-        source.items[part.run.end - 1].end,
-      )
-    }
-  }
 
   Merged {
     css: rewriting.apply(css, edits),

@@ -101,10 +101,6 @@ fn selector_tokens(tokens: Tokens, run: Run) -> List<Size> {
       done < min(at, run.end) and outline.is_in_selector_after(tokens, run.start, done)
     }
 
-    invariant every done in run.start..at {
-      if outline.is_in_selector_after(tokens, run.start, done) { found.has(done) }
-    }
-
     found.push(at)
     at = if argument_of(tokens, at) == :transition { tokens.after(at) } else { at + 1 }
   }

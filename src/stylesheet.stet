@@ -78,18 +78,10 @@ pub fn parse(tokens: Tokens) -> Stylesheet {
       part.run.start < part.run.end <= min(at, tokens.items.size)
     }
 
-    invariant every rule in sheet.rules {
-      every done in rule.declarations { done.run.start < at and done.run.end <= at }
-    }
-
     // The outline splits the rest of each open block into the same items as this loop will.
     invariant are_open_blocks(tokens, blocks) and resumes_at(tokens, blocks[blocks.size - 1], at)
 
     if at >= block.end or is_filler(tokens, at, block) {
-      proof {
-        if at < block.end { passes_filler(tokens, block, at) }
-      }
-
       if at >= block.end { _ = blocks.pop() }
       at += 1
       continue

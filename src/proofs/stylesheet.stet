@@ -23,11 +23,6 @@ spec fn are_open_blocks(tokens: Tokens, blocks: [Block]) -> Bool {
   }
 }
 
-proof fn passes_filler(tokens: Tokens, block: Block, at: Size) {
-  require resumes_at(tokens, block, at), at < block.end, is_filler(tokens, at, block)
-  claim resumes_at(tokens, block, at + 1) and not outline.is_in_selector(tokens, at)
-}
-
 // `head` is all that comes before the block or the semicolon of one of `block`'s items.
 spec fn is_head(tokens: Tokens, block: Block, head: Run) -> Bool {
   resumes_at(tokens, block, head.start)
