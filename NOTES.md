@@ -1,7 +1,8 @@
 # Notes
 
 ## Open questions about the spec
-- **Is a selector on the class attribute reported in an unknown pseudo-class, as in `:unheard-of([class~="a"])`?** Taken as yes. A class there isn't renamed, but it is located, and staying silent could break rule 7.
+- **Is the `&` in `@scope (.a) { i:not(&) {} }` an exclusion?** Taken as no. Directly inside a scope, or in its limit, `&` stands for the one element that's the root, and not for a selector, so it shuts out no family. The rule gives gains instead.
+- **Does a member gain what it had through a list of another family?** Taken as yes, since only the member's own family is set aside. In `.t, .u { .a { top: 0 } } .t .b { top: 1 }`, `a` gains `top`, because `:is(.t, .u) .a` isn't identical to `.t .a`.
 
 ## Rules that must always hold
 1. Only whole class names in selectors change, and only as my table says.
@@ -12,6 +13,8 @@
 6. The winner that I'm told of is the one that importance, and then order, picks.
 7. If a row changes what a selector on the class attribute matches, I'm told where that selector is.
 8. A declaration that's reported as unparsed never wins, loses or hides a conflict.
+9. If a member's form of a winner's selector gets a property that it didn't set before, a gain or an exclusion tells me.
+10. I'm never told that a member gains a declaration if its form already set all that it wins.
 
 ## Other rules
 Renaming:
@@ -24,7 +27,7 @@ Renaming:
 
 Selectors on the class attribute:
 - One is left as written. It's reported exactly when, for some row, there's an attribute value that it matches with the old name as one of the classes and not with the new name in its place, or the reverse.
-- That covers all six operators, escapes, the `i` flag, `[*|class…]` and `[|class…]`, wherever a class would be renamed. It leaves out unparsed parts, and attributes in a named namespace.
+- That covers all six operators, escapes, the `i` flag, `[*|class…]` and `[|class…]`, wherever a class would be renamed, and in an unknown pseudo-class too. It leaves out unparsed parts, and attributes in a named namespace.
 - Each is reported once, with the first such row. Rows are judged one at a time, and the `i` flag ignores the case of ASCII letters alone.
 
 Conflicts:
@@ -43,6 +46,26 @@ Conflicts:
 - `all` and the shorthands in src/shorthands.stet compete with the properties that they set. Their values aren't taken apart, so `margin: 0` is reported against `margin-top: 0`.
 - An older name, such as `word-wrap` or `grid-gap`, is the same property as the standard one.
 - Prefixed and logical properties don't compete with the plain and physical ones.
+
+Families:
+- A family is the old names that the table gives one new name. The new name is a member too, if it's no row's old name and is a class in a parsed selector. A family of one has no gains or exclusions.
+
+Gains:
+- Each selector is taken as it is after the merge, with its conditions, even if only one rule has it. The winner of each property there is picked as for conflicts.
+- Each family counts that the winner's selector names, itself or in the rules and scopes around it. A member's form is all of that with every class of the family written as that member. Other families stay as written.
+- The member gains the declaration unless an old selector that became this one set that property, to any value, and is identical to the member's form.
+- For that comparison, the old selector's alternatives that need another member of the family are set aside, in any list. So `.a, .b { &:hover { top: 0 } }` gives neither a gain.
+- A shorthand, or `all`, is gained if it wins anything that the member didn't set.
+- Unparsed rules and declarations neither spread nor count as set.
+- There's one gain for each declaration and merged selector, in the order of the declarations and then of the selectors. Its members are sorted by their bytes.
+- If several of a rule's selectors become identical, the first is the winner's selector, and only its forms are tried. The others still count as having set the property.
+
+Exclusions:
+- One is a member's name at any depth inside `:not()` or a scope's limit, or an `&` inside `:not()` that stands for a selector with a member in it. They're in the order of the text, and leave out unparsed parts.
+- A selector that has an exclusion, itself or in the rules and scopes around it, gives that family no gains. The other selectors in its list, and the other families, still get theirs.
+
+The build tool:
+- It prints a line for each gain, and then for each exclusion, after its other lines. A line break in what a gain quotes is printed as a space.
 
 What can't be parsed:
 - One invalid selector leaves its whole rule untouched, with the rules inside it, even if it's in a forgiving list such as `:is(…)`. So does a dot in the argument of an unknown pseudo-class.
