@@ -1,0 +1,31 @@
+import ./stylesheet
+
+// `rows` is written as `a>x b>x`.
+fn families_in(css: Str, rows: Str) -> Families {
+  tokens = Tokens(css)
+  renames = rows.words().map(row => Rename { old_name: row[..1], new_name: row[2..] })
+  Families(renames, tokens, stylesheet.parse(tokens).classes)
+}
+
+fn listed(css: Str, rows: Str) -> Text {
+  families_in(css, rows).by_name.map((name, members) => "{name}={members.join("")}").join(" ")
+}
+
+test listed {
+  "", "a>x b>x c>y d>y"           => "x=ab y=cd"
+  "", "a>x a>x"                   => ""
+  "", "a>x x>x"                   => "x=ax"
+  `.x{}`, "x>x"                   => ""
+  `.x{}`, "a>x"                   => "x=ax"
+  `@scope (:not(.\78)){}`, "a>x"  => "x=ax"
+  `.x{}`, "a>x x>y"               => ""
+  `.x{}.y{}`, "a>x b>x x>y"       => "x=ab y=xy"
+  `.x..y{} #x, .X{top:.x}`, "a>x" => ""
+}
+
+test "only the members of families are mentioned" {
+  found = families_in(`.x .c .\61 .d{}`, "a>x c>y")
+  expect found.mentions == [Mention { at: 1, name: "x" }, Mention { at: 5, name: "a" }]
+  expect found.family_of("a") == "x"
+  expect found.members("x") == ["a", "x"]
+}
