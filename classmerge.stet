@@ -5,6 +5,8 @@ pub module
 import ./src/attributes
 import ./src/conflicts { Reporter }
 import ./src/contests
+import ./src/exclusions
+import ./src/families { Families }
 import ./src/locations { Locator }
 import ./src/names
 import ./src/outline
@@ -24,6 +26,7 @@ pub type Contender = conflicts.Contender
 pub type Loser = conflicts.Loser
 pub type Precedence = conflicts.Precedence
 pub type AttributeSelector = attributes.AttributeSelector
+pub type Exclusion = exclusions.Exclusion
 pub type Reason = preludes.Reason
 
 // A rule or a declaration that was copied untouched, so it may still have old class names.
@@ -36,6 +39,7 @@ pub data Merged {
   conflicts: List<Conflict>,
   unparsed: List<Unparsed>,
   attribute_selectors: List<AttributeSelector>,
+  exclusions: List<Exclusion>,
 }
 
 // Renames the classes in the selectors of `css`. Only a bad table makes it fail, and never bad CSS.
@@ -166,6 +170,8 @@ export fn merge(css: Str, rows: [Rename]) -> Merged fails BadRename {
   }
 
   found = contested.map(contest => reporter.describe(contest))
+  families = Families(rows, source, sheet.classes)
+  excluders = exclusions.find(source, sheet.rules, families)
 
   Merged {
     css: rewriting.apply(css, edits),
@@ -173,5 +179,6 @@ export fn merge(css: Str, rows: [Rename]) -> Merged fails BadRename {
     conflicts: found,
     unparsed,
     attribute_selectors,
+    exclusions: excluders.map(excluder => exclusions.describe(excluder, locator)),
   }
 }

@@ -38,6 +38,9 @@ pub fn Rule.selector_runs(self) -> List<Run> {
   if @prelude is :style(parsed) { parsed.lists[0].map(selector => selector.run) } else { [@run] }
 }
 
+// Returns the index of the nearest style rule or scope around the rule at `at`.
+pub fn outer_subject(rules: [Rule], at: Size) -> Size? { rules[try rules[at].parent].subject }
+
 pub data Skipped { run: Run, reason: Reason }
 
 // Each list is in the order of the text. `classes` has the index of each token that names a class,

@@ -122,6 +122,13 @@ fn report(input: &Path, merged: &Merged) -> Vec<String> {
             selector.old_name, selector.new_name
         ));
     }
+    for exclusion in &merged.exclusions {
+        let place = place(input, &exclusion.location);
+        lines.push(format!(
+            "{place}: excluding {} now shuts out its whole family",
+            exclusion.written
+        ));
+    }
     lines
 }
 

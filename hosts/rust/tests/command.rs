@@ -67,6 +67,17 @@ fn a_selector_on_the_class_attribute_is_copied_and_located() {
 }
 
 #[test]
+fn an_exclusion_is_located() {
+    let outcome = run("exclusion", "a btn\nb btn", ".a:not(.b){color:red}");
+    assert_eq!(outcome.written.unwrap(), ".btn:not(.btn){color:red}");
+    assert_eq!(
+        outcome.stdout,
+        "in.css:1:9: excluding b now shuts out its whole family\n"
+    );
+    assert_eq!(outcome.code, 1);
+}
+
+#[test]
 fn a_bad_table_writes_nothing() {
     for (table, message) in [
         ("a b\nc", "table.txt: line 2 needs exactly two names\n"),
