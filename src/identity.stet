@@ -3,7 +3,7 @@
 import ./renames { Table }
 import ./selectors { Selector, Selectors, Simple }
 import ./stylesheet { Rule }
-import ./terms { Id, Terms, nothing }
+import ./terms { Id, Terms, impossible, nothing }
 
 // What the at-rules around a rule add up to. `conditions` is a set, since all have to hold.
 pub data Context { conditions: Id = nothing, layer: Id = nothing, scope: Id = nothing }
@@ -25,34 +25,54 @@ data Argument { choice: Choice = Choice {}, mentions_parent: Bool = false }
 // more parts than this, which no real ones do, the second stays in its `:is(…)`.
 const max_joined_parts = 64
 
-type Resolver { renames: read Table, terms: Terms }
+// What a rule hands down to those inside it. `parent` is what their `&` stands for.
+pub type Nest { pub readonly context: Context, parent: Choice? }
+
+pub fn Nest.top_level() -> Nest { Nest { context: Context {}, parent: none } }
+
+// How to read classes. The last two leave other families as written, and give the same Id for any
+// member of theirs, so that one form serves for all of its members.
+pub type Reading =
+  | merged
+  | written
+  | form(family: Text)                // Every class of the family is the member.
+  | only(family: Text, member: Text)  // Alternatives that need another member are set aside.
+
+pub type Resolver { renames: read Table, terms: Terms, pub reading: Reading }
+
+pub fn Resolver.new(renames: Table) -> Resolver {
+  Resolver { renames, terms: Terms(), reading: :merged }
+}
 
 // Returns an Identity for each rule. Ids from different calls can't be compared.
 pub fn identify(rules: [Rule], renames: Table) -> List<Identity> {
-  var resolver = Resolver { renames, terms: Terms() }
-  var identities = List<Identity>(), parents = List<Choice?>()
+  var resolver = Resolver(renames), identities = List<Identity>(), nests = List<Nest>()
   for index, rule in rules {
-    outer = rule.parent.map(at => identities[at].context) else Context {}
-    parent = if rule.parent is some(at) { parents[at] } else { none }
-    context = resolver.context_inside(rule, index, outer, parent)
-    match rule.prelude {
-      :style(parsed) => {
-        selectors = resolver.resolve(parsed, parent)
-        parents.push(resolver.choice(parsed.lists[0], selectors))
-        identities.push(Identity { context, selectors })
-      }
-      :scope(_, _) => {
-        parents.push(resolver.scope_root())
-        identities.push(Identity { context, selectors: [resolver.compound([:parent], [], none)] })
-      }
-      :condition(_) | :layer(_) | :anonymous_layer => {
-        parents.push(parent)
-        identities.push(Identity { context, selectors: [] })
-      }
-    }
+    outer = rule.parent.map(at => nests[at]) else Nest.top_level()
+    (nest, selectors) = resolver.enter(rule, index, outer)
+    nests.push(nest)
+    identities.push(Identity { context: nest.context, selectors })
   }
 
   identities
+}
+
+// Returns what a rule hands down, and the selectors of its Identity.
+pub fn Resolver.enter(edit self, rule: Rule, index: Size, outer: Nest) -> (Nest, List<Id>) {
+  context = @context_inside(rule, index, outer.context, outer.parent)
+  match rule.prelude {
+    :style(parsed) => {
+      selectors = @resolve(parsed, outer.parent)
+      (Nest { context, parent: @choice(parsed.lists[0], selectors) }, selectors)
+    }
+    :scope(_, _) => (Nest { context, parent: @scope_root() }, [@compound([:parent], [], none)])
+    :condition(_) | :layer(_) | :anonymous_layer => (Nest { context, parent: outer.parent }, [])
+  }
+}
+
+// `parsed` has just one selector.
+pub fn Resolver.target(edit self, parsed: Selectors, outer: Nest) -> Target {
+  Target { context: outer.context, selector: @resolve(parsed, outer.parent)[0] }
 }
 
 fn Resolver.context_inside(
@@ -85,8 +105,9 @@ fn Resolver.context_inside(
 }
 
 fn Resolver.boundary(edit self, list: Selectors?, parent: Choice?) -> Id? {
-  ids = @resolve(try list, parent)
-  @terms.set_of(ids)
+  parsed = try list
+  ids = @resolve(parsed, parent)
+  @choice(parsed.lists[0], ids).selectors
 }
 
 // Inside a scope, `&` is its root, and not the rule around it.
@@ -98,9 +119,11 @@ fn Resolver.scope_root(edit self) -> Choice {
 // `ids` are those of the selectors in `list`. Neither `&` nor `:is(…)` matches a pseudo-element, so
 // one can't be written out in their place.
 fn Resolver.choice(edit self, list: [Selector], ids: [Id]) -> Choice {
-  is_element = list[0].compounds.last()?.combinator != :pseudo_element
-  only = if is_element and ids.all(id => id == ids[0]) { ids[0] } else { none }
-  Choice { selectors: @terms.set_of(ids), only }
+  first = ids.find_where(id => id != impossible) else return Choice { selectors: impossible }
+  possible = ids.filter(id => id != impossible)
+  is_element = list[first].compounds.last()?.combinator != :pseudo_element
+  only = if is_element and possible.all(id => id == ids[first]) { ids[first] } else { none }
+  Choice { selectors: @terms.set_of(possible), only }
 }
 
 // Resolves a rule's selectors, from the innermost argument outward.
@@ -137,6 +160,7 @@ fn Resolver.selector(
   var done = start
   for compound in selector.compounds {
     var parts = @compound(compound.simples, arguments, parent)
+    if parts == impossible or done == impossible { return impossible }
     if done is some(left) {
       relation = @terms.id(:relation(compound.combinator, left))
       parts = @terms.bag_with(parts, [relation])
@@ -155,7 +179,9 @@ fn Resolver.compound(edit self, simples: [Simple], arguments: [Argument], parent
         and min(@terms.size(parts), @terms.size(written_out)) <= max_joined_parts {
       written_out = @terms.sum(written_out, parts)
     } else {
-      others.push(@simple(simple, arguments, parent))
+      id = @simple(simple, arguments, parent)
+      if id == impossible { return impossible }
+      others.push(id)
     }
   }
 
@@ -172,13 +198,23 @@ fn only_selector(simple: Simple, arguments: [Argument], parent: Choice?) -> Id? 
 
 fn Resolver.simple(edit self, simple: Simple, arguments: [Argument], parent: Choice?) -> Id {
   term: terms.Term = match simple {
-    :class(name) => :class(@renames.new_name(name) else name)
+    :class(name) => @class(name)
     :parent => if parent is some(outer) { :with_list(":is", outer.selectors) } else { :word("&") }
     :with_list(name, list) => :with_list(name, arguments[list].choice.selectors)
     :other(text) => :word(text)
   }
 
-  @terms.id(term)
+  if term is :with_list(_, list) and list == impossible { impossible } else { @terms.id(term) }
+}
+
+fn Resolver.class(self, name: Str) -> terms.Term {
+  new_name = @renames.new_name(name) else name
+  match @reading {
+    :merged => :class(new_name)
+    :only(family, member) if family == new_name and member != name => :impossible
+    :form(family) | :only(family, _) if family == new_name => :member(family)
+    :written | :form(_) | :only(_, _) => :class(name)
+  }
 }
 
 fn mentions_parent(selector: Selector, arguments: [Argument]) -> Bool {

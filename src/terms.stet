@@ -11,11 +11,16 @@ const id_bits = 57
 // The empty bag. As a selector it's `*`, which asks nothing of an element.
 pub const nothing: Id = 0
 
+// A selector that matches no element.
+pub const impossible: Id = 1
+
 pub type Term =
   | empty
+  | impossible
   | copies(item: Id, count: Size)           // A bag whose items are all the same.
   | split(zeros: Id, ones: Id, size: Size)  // Any other bag, divided by one bit of its items' Ids.
   | class(Text)
+  | member(family: Text)
   | word(Text)
   | with_list(name: Text, selectors: Id)
   | relation(Combinator, left: Id)
@@ -25,7 +30,9 @@ pub type Term =
 
 pub type Terms { ids: Map<Term, Id> }
 
-pub fn Terms.new() -> Terms { Terms { ids: Map.of_pairs([(Term.empty, nothing)]) } }
+pub fn Terms.new() -> Terms {
+  Terms { ids: Map.of_pairs([(Term.empty, nothing), (Term.impossible, impossible)]) }
+}
 
 pub fn Terms.id(edit self, term: Term) -> Id {
   next = @ids.size

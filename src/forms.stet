@@ -1,0 +1,115 @@
+// Works out a selector's forms, and which members' forms an old selector is identical to.
+
+import ./families { Families, Mention }
+import ./exclusions { Excluder }
+import ./identity { Nest, Reading, Resolver, Target }
+import ./renames { Table }
+import ./selectors { Selectors }
+import ./stylesheet { Rule }
+import ./surroundings { Surroundings }
+import ./tokens { Run, Tokens }
+
+// A selector, with all that's around it, as any one member of a family would have it. It leaves out
+// conditions and layers, which selectors that became one already share.
+pub type Form = Target
+
+pub data Profile {
+  // For each family that the selector names and has no exclusion of, the family and its form.
+  forms: List<(Text, Form)> = [],
+  // For each member that it names, the member and what's left once the others are set aside.
+  covers: List<(Text, Form)> = [],
+}
+
+pub type Profiler {
+  tokens: read Tokens,
+  rules: [Rule],
+  families: read Families,
+  members: Surroundings,
+  excluded: Surroundings,
+  resolver: Resolver,
+  // What each rule that's been entered hands down, so that those inside it don't repeat the work.
+  nests: Map<(Size, Reading), Nest> = Map(),
+}
+
+pub fn Profiler.new(
+  tokens: Tokens,
+  rules: [Rule],
+  renames: Table,
+  families: Families,
+  excluders: [Excluder],
+) -> Profiler {
+  shut_out = excluders.flat_map(it => it.families.map(name => Mention { at: it.at, name }))
+  Profiler {
+    tokens,
+    rules,
+    families,
+    members: Surroundings(rules, families.mentions, :top_level),
+    excluded: Surroundings(rules, shut_out, :top_level),
+    resolver: Resolver(renames),
+  }
+}
+
+// `run` is one of the subject's `selector_runs`.
+pub fn Profiler.profile(edit self, subject: Size, run: Run) -> Profile {
+  members = @members.in_and_around(subject, run)
+  if members.is_empty() { return Profile {} }
+
+  parsed = @alone(subject, run)
+  var profile = Profile {}, skipped = @excluded.in_and_around(subject, run)
+  for member in members {
+    family: Text = @families.family_of(member)
+    profile.covers.push((member, @read(subject, parsed, :only(family, member))))
+    if not skipped.has(family) {
+      profile.forms.push((family, @read(subject, parsed, :form(family))))
+      skipped.add(family)
+    }
+  }
+
+  profile
+}
+
+// Parses one selector apart from its list, which may name many more members than it does. Returns
+// none for a scope.
+fn Profiler.alone(self, subject: Size, run: Run) -> Selectors? {
+  :style(list) = @rules[subject].prelude else return none
+  selectors.parse(@tokens, run, list.lists[0][0].is_relative) catch _ {
+    panic("its list was parsed")
+  }
+}
+
+fn Profiler.read(edit self, subject: Size, selector: Selectors?, reading: Reading) -> Form {
+  outer = @nest_around(subject, reading)
+  @resolver.reading = reading
+  if selector is some(parsed) { return @resolver.target(parsed, outer) }
+
+  (nest, root) = @resolver.enter(@rules[subject], subject, outer)
+  Form { context: nest.context, selector: root[0] }
+}
+
+// Goes outward to a rule that's been entered already, and then enters those inside that.
+fn Profiler.nest_around(edit self, subject: Size, reading: Reading) -> Nest {
+  var nest = Nest.top_level(), pending = List<(Size, Reading)>(), at = subject
+  while stylesheet.outer_subject(@rules, at) is some(outer) {
+    decreases at
+
+    if outer >= at { panic("a rule comes after the one around it") }
+
+    // All members share the work on rules that name none.
+    key = (outer, if @members.around(at) is none { Reading.written } else { reading })
+    if @nests.get(key) is some(known) {
+      nest = known
+      break
+    }
+
+    pending.push(key)
+    at = outer
+  }
+
+  for _, key in reverse pending {
+    @resolver.reading = key.1
+    nest = @resolver.enter(@rules[key.0], key.0, nest).0
+    @nests[key] = nest
+  }
+
+  nest
+}

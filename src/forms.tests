@@ -1,0 +1,76 @@
+import ./renames { Rename }
+
+// Returns the profile of the first selector of each rule that has a declaration. `.a => .b` stands
+// for `.a { .b { top: 0 } }`. The families are `a`, `b` and `c`, and `t` and `u`.
+fn profiles(preludes: [Str]) -> List<Profile> {
+  css = preludes
+    .map(it => it.replace("=>", `{`) + `{ top: 0 }` + `}`.repeat(it.count("=>")))
+    .join("")
+
+  rows = ["a", "b", "c"].map(old_name => Rename { old_name, new_name: "btn" })
+    + ["t", "u"].map(old_name => Rename { old_name, new_name: "bar" })
+
+  (tokens, renames) = (Tokens(css), Table(rows))
+  sheet = stylesheet.parse(tokens)
+  families = Families(rows, tokens, sheet.classes)
+  excluders = exclusions.find(tokens, sheet.rules, families)
+  var profiler = Profiler(tokens, sheet.rules, renames, families, excluders)
+  var found = List<Profile>()
+  for rule in sheet.rules {
+    if rule.subject is some(subject) and not rule.declarations.is_empty() {
+      found.push(profiler.profile(subject, sheet.rules[subject].selector_runs()[0]))
+    }
+  }
+
+  found
+}
+
+// The members whose form of `winner` is identical to `other`, once the rest are set aside.
+fn covered(winner: Str, other: Str) -> Text {
+  found = profiles([winner, other])
+  identical = found[1].covers.filter(cover => found[0].forms.any(form => form.1 == cover.1))
+  identical.map(cover => cover.0).sorted().join("")
+}
+
+test covered {
+  ".x .a + .a", ".x .b + .b"                       => "b"
+  ".x .a + .a", ".x .a + .b"                       => ""
+  ".a.b", ".a.b"                                   => ""
+  ".a.b", ".c => &&"                               => "c"
+  ".t .a", ".t .a"                                 => "at"
+  ".t .a", ".t => .b"                              => "b"
+  ".t .a", ".u .b"                                 => ""
+  ".a:hover", ".a, .b => &:hover"                  => "ab"
+  ".a i", ".a, .b => @media x => & => i"           => "ab"
+  ".a", ":is(:is(.a, .b), :is(.c))"                => "abc"
+  ".a", ".b => :is(&, .c)"                         => "bc"
+  ".a .a", ".a, .b => .b, .c"                      => "b"
+  ":is(.a, .x)", ":is(.b, .c, .x)"                 => "bc"
+  ":is(.a, .b i)", ":is(.a, .b i)"                 => ""
+  ":where(.a)", ":where(.a, .b)"                   => "ab"
+  ":has(> .a)", ":has(> .b, > .c)"                 => "bc"
+  ":nth-child(2 of .a)", ":nth-child(2 of .b, .c)" => "bc"
+  ".a", ".b::before, .c => &"                      => "c"
+  ".t, .u => .a", ".u, .t => .b"                   => "b"
+  "@scope (.a)", "@scope (.b, .c)"                 => "bc"
+  "@scope (.a) => .a", "@scope (.b, .c) => .c"     => "c"
+  ".a => @scope => i", ".b, .c => @scope => i"     => "bc"
+  "p => .a => i", "p => .b, .c => i"               => "bc"
+}
+
+fn families_with_forms(preludes: Str) -> Text {
+  profiles([preludes])[0].forms.map(form => form.0).sorted().join(" ")
+}
+
+test families_with_forms {
+  "p, .a"                             => ""
+  ".a.b"                              => "btn"
+  "p, .a => @scope (.t) => i"         => "bar btn"
+  ".a:not(.t)"                        => "btn"
+  ".a, :not(.b)"                      => "btn"
+  ".a, :not(.b) => .t"                => "bar"
+  ".a => .t:not(&)"                   => "bar"
+  ".a.t => :not(&) => i"              => ""
+  ".a => @scope (p) => .t => :not(&)" => "btn"
+  "@scope (.t) to (.a) => .b"         => "bar"
+}
