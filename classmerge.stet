@@ -15,6 +15,7 @@ import ./src/renames { Table }
 import ./src/rewriting
 import ./src/stylesheet
 import ./src/tokens { Tokens }
+import ./src/usage { Usage }
 
 pub type Rename = renames.Rename
 pub type BadRename = renames.BadRename
@@ -164,7 +165,8 @@ export fn merge(css: Str, rows: [Rename]) -> Merged fails BadRename {
 
   attribute_selectors = attributes.affected(sheet.brackets, rows, locator)
   reporter = Reporter { tokens: source, locator, rules: sheet.rules, edits }
-  contested = contests.find(source, sheet.rules, new_names)
+  usage = Usage(sheet.rules, new_names)
+  contested = contests.find(source, sheet.rules, usage)
   prove every contest in contested {
     every part in sheet.skipped { contests.is_outside(contest.verdict, part.run) }
   }
