@@ -1,4 +1,4 @@
-// Replaces class names in a stylesheet, and reports the declarations that then compete.
+// Replaces class names in a stylesheet, and reports the declarations that then compete or spread.
 
 pub module
 
@@ -7,12 +7,15 @@ import ./src/conflicts { Reporter }
 import ./src/contests
 import ./src/exclusions
 import ./src/families { Families }
+import ./src/forms { Profiler }
+import ./src/gains
 import ./src/locations { Locator }
 import ./src/names
 import ./src/outline
 import ./src/preludes
 import ./src/renames { Table }
 import ./src/rewriting
+import ./src/spreads
 import ./src/stylesheet
 import ./src/tokens { Tokens }
 import ./src/usage { Usage }
@@ -27,6 +30,7 @@ pub type Contender = conflicts.Contender
 pub type Loser = conflicts.Loser
 pub type Precedence = conflicts.Precedence
 pub type AttributeSelector = attributes.AttributeSelector
+pub type Gain = gains.Gain
 pub type Exclusion = exclusions.Exclusion
 pub type Reason = preludes.Reason
 
@@ -40,6 +44,7 @@ pub data Merged {
   conflicts: List<Conflict>,
   unparsed: List<Unparsed>,
   attribute_selectors: List<AttributeSelector>,
+  gains: List<Gain>,
   exclusions: List<Exclusion>,
 }
 
@@ -174,6 +179,8 @@ export fn merge(css: Str, rows: [Rename]) -> Merged fails BadRename {
   found = contested.map(contest => reporter.describe(contest))
   families = Families(rows, source, sheet.classes)
   excluders = exclusions.find(source, sheet.rules, families)
+  profiler = Profiler(source, sheet.rules, new_names, families, excluders)
+  spreading = spreads.find(source, sheet.rules, usage, families, profiler)
 
   Merged {
     css: rewriting.apply(css, edits),
@@ -181,6 +188,7 @@ export fn merge(css: Str, rows: [Rename]) -> Merged fails BadRename {
     conflicts: found,
     unparsed,
     attribute_selectors,
+    gains: spreading.map(spread => gains.describe(spread, reporter)),
     exclusions: excluders.map(excluder => exclusions.describe(excluder, locator)),
   }
 }

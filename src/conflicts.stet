@@ -119,7 +119,7 @@ fn precedence(winner: Entry, loser: Entry) -> Precedence {
   }
 }
 
-fn Reporter.contender(self, entry: Entry) -> Contender {
+pub fn Reporter.contender(self, entry: Entry) -> Contender {
   proved require stylesheet.is_written(entry.declaration, @tokens)
   proved require identical(@locator.tokens, @tokens)
   claim is_quoted(result, @tokens)
@@ -135,7 +135,7 @@ fn Reporter.contender(self, entry: Entry) -> Contender {
 }
 
 // Lists the preludes around a rule's declarations, apart from the one that has their selector.
-fn Reporter.enclosing(self, rule: Size) -> List<Text> {
+pub fn Reporter.enclosing(self, rule: Size) -> List<Text> {
   var preludes = List<Text>(), next: Size? = rule
   while next is some(at) {
     decreases (next else -1) + 1
@@ -149,6 +149,6 @@ fn Reporter.enclosing(self, rule: Size) -> List<Text> {
   preludes
 }
 
-fn Reporter.rewritten(self, run: Run) -> Text {
+pub fn Reporter.rewritten(self, run: Run) -> Text {
   rewriting.excerpt(@tokens.css, @edits, @locator.locate(run))
 }

@@ -50,6 +50,8 @@ pub fn Usage.by_target(
   var groups = Map<Target, List<Use>>()
   for index, rule in @rules {
     subject = rule.subject else continue
+    if rule.declarations.is_empty() { continue }
+
     (old_context, context) = @contexts[index]
     is_whole = whole_contexts.has(context)
     candidates = if is_whole { @selectors[subject][..] } else { chosen[subject][..] }

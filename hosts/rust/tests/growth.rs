@@ -2,7 +2,7 @@
 
 use std::time::{Duration, Instant};
 
-use stet_classmerge::{merge, Rename};
+use stet_classmerge::{merge, Merged, Rename};
 
 const SMALL: usize = 60;
 const FACTOR: usize = 32;
@@ -13,23 +13,41 @@ const ALLOWED_RATIO: u32 = 4;
 /// A busy machine can spoil one timing, so it takes this many bad ones to fail.
 const ATTEMPTS: usize = 10;
 
-fn time(css: &str, repeats: usize) -> Duration {
+fn merged(css: &str) -> Merged {
     let renames = ["a", "b"].map(|name| Rename {
         old_name: name.into(),
         new_name: "btn".into(),
     });
+    merge(css, &renames).unwrap()
+}
+
+fn time(css: &str, repeats: usize) -> Duration {
     let start = Instant::now();
     for _ in 0..repeats {
-        assert!(merge(css, &renames).unwrap().unparsed.is_empty());
+        assert!(merged(css).unparsed.is_empty());
     }
     start.elapsed()
 }
 
 /// Compares one large stylesheet with as many small ones as make up its size.
 fn assert_linear(stylesheet: impl Fn(usize) -> String) {
-    let (small, large) = (stylesheet(SMALL), stylesheet(SMALL * FACTOR));
-    let is_linear = (0..ATTEMPTS).any(|_| time(&large, 1) < time(&small, FACTOR) * ALLOWED_RATIO);
-    assert!(is_linear, "too slow with more of {}", stylesheet(2));
+    assert_grows_by(FACTOR, SMALL, stylesheet);
+}
+
+/// Compares one large stylesheet with `repeats` small ones, which have `count` of each part.
+fn assert_grows_by(repeats: usize, count: usize, stylesheet: impl Fn(usize) -> String) {
+    let (small, large) = (stylesheet(count), stylesheet(count * FACTOR));
+    let is_fast = (0..ATTEMPTS).any(|_| time(&large, 1) < time(&small, repeats) * ALLOWED_RATIO);
+    assert!(is_fast, "too slow with more of {}", stylesheet(2));
+}
+
+/// The size of a stylesheet, and of the selectors and preludes that its gains quote.
+fn size_with_gains(css: &str) -> usize {
+    let gains = merged(css).gains;
+    let quoted = gains
+        .iter()
+        .flat_map(|gain| gain.enclosing.iter().chain([&gain.selector]));
+    css.len() + quoted.map(String::len).sum::<usize>()
 }
 
 /// Repeats a pattern, with a number in place of its `#`.
@@ -89,15 +107,43 @@ const CONTENTS: [&str; 10] = [
     "[class='a x#']{top:1}",
 ];
 
+fn block_in(surroundings: fn(usize) -> String, content: &str, n: usize) -> String {
+    let css = surroundings(n) + &numbered(content, 0..n);
+    let depth = css.matches('{').count() - css.matches('}').count();
+    ".a{top:0}".to_string() + &css + &"}".repeat(depth)
+}
+
+/// Each gain quotes all that's around it, so here the report itself may grow with the square.
 #[test]
 fn any_large_block_in_any_large_surroundings() {
+    let count = SMALL / 4;
+    for surroundings in SURROUNDINGS {
+        for content in CONTENTS {
+            let stylesheet = |n| block_in(surroundings, content, n);
+            let [small, large] = [count, count * FACTOR].map(|n| size_with_gains(&stylesheet(n)));
+            assert_grows_by(large / small, count, stylesheet);
+        }
+    }
+}
+
+/// With a copy for the other member, nothing is gained, so there's no large report to allow for.
+#[test]
+fn any_large_block_in_any_large_surroundings_for_both_members() {
     for surroundings in SURROUNDINGS {
         for content in CONTENTS {
             assert_linear(|n| {
-                let css = surroundings(n) + &numbered(content, 0..n);
-                let depth = css.matches('{').count() - css.matches('}').count();
-                ".a{top:0}".to_string() + &css + &"}".repeat(depth)
+                let css = block_in(surroundings, content, n);
+                let swapped = css.replace(".a", "%").replace(".b", ".a");
+                css + &swapped.replace('%', ".b")
             });
         }
     }
+}
+
+#[test]
+fn many_conditions_in_a_long_list_inside_a_whole_family() {
+    assert_linear(|n| {
+        let block = numbered("@media x#{top:1}", 0..n);
+        format!(".a,.b{{{}p{{{block}}}}}", numbered(".x#,", 0..n))
+    });
 }

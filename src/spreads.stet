@@ -1,0 +1,92 @@
+// Finds the declarations that a merge spreads to members that didn't set their properties.
+
+import ./cascade { Entry }
+import ./families { Families }
+import ./forms { Form, Profile, Profiler }
+import ./stylesheet { Rule }
+import ./terms { Id }
+import ./tokens { Tokens }
+import ./usage { Listed, Usage, Use, entries_by_longhand }
+
+// A declaration that wins something for one merged selector, and the members that gain it.
+pub data Spread { winner: Entry, members: List<Text> }
+
+// Each selector's Profile, by the index of its first token.
+type Profiles = Map<Size, Profile>
+
+// Returns them in the order of their declarations, and then of their selectors.
+pub fn find(
+  tokens: Tokens,
+  rules: [Rule],
+  usage: Usage,
+  families: Families,
+  take profiler: Profiler,
+) -> List<Spread> {
+  if families.mentions.is_empty() { return [] }
+
+  chosen = worth_judging(usage, families, edit profiler)
+  var profiles = Profiles()
+  for subject, list in chosen {
+    for listed in list {
+      profiles[listed.run.start] = profiler.profile(subject, listed.run)
+    }
+  }
+
+  var spreads = List<Spread>()
+  for _, group in usage.by_target(chosen, whole_contexts: Set()) {
+    spreads.append(spreads_among(tokens, rules, group, profiles, families))
+  }
+
+  spreads.sort_by(spread => (spread.winner.declaration.run.start, spread.winner.selector.start))
+  spreads
+}
+
+// Returns each rule's selectors that become one which could spread something. That leaves out those
+// that every rule writes for all members, as in `.a, .b`, so their blocks aren't gone through.
+fn worth_judging(usage: Usage, families: Families, edit profiler: Profiler) -> List<List<Listed>> {
+  subjects = Set.of(usage.rules.filter_map(rule => {
+    if rule.declarations.is_empty() { none } else { rule.subject }
+  }))
+
+  // Each is a scope and a selector, after the merge.
+  var uneven = Set<(Id, Id)>()
+  for subject in subjects {
+    for after, alike in usage.selectors[subject].group_by(listed => listed.after) {
+      profiles = alike.map(listed => profiler.profile(subject, listed.run))
+      covered = Set.of(profiles.flat_map(profile => profile.covers))
+      if not left_out(profiles[0], covered, families).is_empty() {
+        uneven.add((usage.contexts[subject].1.scope, after))
+      }
+    }
+  }
+
+  List.filled_by(usage.rules.size, at => {
+    usage.selectors[at].filter(listed => uneven.has((usage.contexts[at].1.scope, listed.after)))
+  })
+}
+
+// A shorthand may win several longhands, and a member gains it by any of them.
+fn spreads_among(
+  tokens: Tokens,
+  rules: [Rule],
+  group: [Use],
+  profiles: Profiles,
+  families: Families,
+) -> List<Spread> {
+  var gainers = Map<Entry, Set<Text>>()
+  for _, entries in entries_by_longhand(tokens, rules, group) {
+    winner = cascade.judge(entries).winner
+    covered = Set.of(entries.flat_map(entry => profiles[entry.selector.start].covers))
+    members = left_out(profiles[winner.selector.start], covered, families)
+    if not members.is_empty() { gainers.get_or_insert(winner, Set()).extend(members) }
+  }
+
+  gainers.map((winner, members) => Spread { winner, members: members.keys().sorted() })
+}
+
+// Returns the members whose forms of a selector aren't among those that are covered.
+fn left_out(selector: Profile, covered: Set<(Text, Form)>, families: Families) -> List<Text> {
+  selector.forms.flat_map(((family, form)) => {
+    families.members(family).filter(member => not covered.has((member, form)))
+  })
+}
