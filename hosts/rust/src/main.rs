@@ -7,7 +7,9 @@ use std::io::{self, BufWriter, Write};
 use std::path::{Path, PathBuf};
 use std::process::{self, ExitCode};
 
-use stet_classmerge::{merge, Conflict, Contender, Location, Merged, Precedence, Reason, Rename};
+use stet_classmerge::{
+    merge, Conflict, Contender, Gain, Location, Merged, Precedence, Reason, Rename,
+};
 
 const USAGE: &str = "usage: merge-classes TABLE INPUT OUTPUT
 Each line of TABLE has an old class name, a space and a new one.";
@@ -122,6 +124,7 @@ fn report(input: &Path, merged: &Merged) -> Vec<String> {
             selector.old_name, selector.new_name
         ));
     }
+    lines.extend(merged.gains.iter().map(|gain| gain_line(input, gain)));
     for exclusion in &merged.exclusions {
         let place = place(input, &exclusion.location);
         lines.push(format!(
@@ -133,13 +136,12 @@ fn report(input: &Path, merged: &Merged) -> Vec<String> {
 }
 
 fn conflict_lines(input: &Path, conflict: &Conflict) -> Vec<String> {
-    let mut heading = format!(
-        "conflict over {} for {}",
-        conflict.property, conflict.selector
+    let heading = format!(
+        "conflict over {} for {}{}",
+        conflict.property,
+        conflict.selector,
+        nesting(&conflict.enclosing)
     );
-    for prelude in conflict.enclosing.iter().rev() {
-        heading += &format!(" in {prelude}");
-    }
 
     let mut lines = vec![heading, contender_line(input, &conflict.winner, "wins")];
     for loser in &conflict.losers {
@@ -153,19 +155,39 @@ fn conflict_lines(input: &Path, conflict: &Conflict) -> Vec<String> {
 }
 
 fn contender_line(input: &Path, contender: &Contender, outcome: &str) -> String {
+    let place = place(input, &contender.location);
+    format!("  {place}: {} {outcome}", as_rule(contender))
+}
+
+/// A selector or a value may run over several lines, but a gain has just one.
+fn gain_line(input: &Path, gain: &Gain) -> String {
+    let quoted = as_rule(&gain.winner) + &nesting(&gain.enclosing);
+    format!(
+        "{}: {} is gained by {}",
+        place(input, &gain.winner.location),
+        quoted.replace("\r\n", " ").replace(['\r', '\n'], " "),
+        gain.members.join(", ")
+    )
+}
+
+fn nesting(enclosing: &[String]) -> String {
+    let innermost_first = enclosing.iter().rev();
+    innermost_first.flat_map(|it| [" in ", it]).collect()
+}
+
+fn as_rule(contender: &Contender) -> String {
     let Contender {
         selector,
         property,
         value,
         ..
     } = contender;
-    let place = place(input, &contender.location);
     let importance = if contender.is_important {
         " !important"
     } else {
         ""
     };
-    format!("  {place}: {selector} {{ {property}: {value}{importance} }} {outcome}")
+    format!("{selector} {{ {property}: {value}{importance} }}")
 }
 
 fn place(input: &Path, location: &Location) -> String {

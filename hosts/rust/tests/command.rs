@@ -59,11 +59,43 @@ fn a_selector_on_the_class_attribute_is_copied_and_located() {
         outcome.written.unwrap(),
         r#"[class~="a"], .btn { color: red }"#
     );
-    assert_eq!(
-        outcome.stdout,
-        "in.css:1:1: renaming a to btn changes what this attribute selector matches\n"
-    );
+    let expected = "in.css:1:1: renaming a to btn changes what this attribute selector matches
+in.css:1:20: .b { color: red } is gained by a
+";
+    assert_eq!(outcome.stdout, expected);
     assert_eq!(outcome.code, 1);
+}
+
+#[test]
+fn each_gain_has_a_line() {
+    let css = "@media print{.a:hover{display:none}}.b:hover{display:block}";
+    let outcome = run("gains", "a btn\nb btn\nc btn", css);
+    assert_eq!(
+        outcome.written.unwrap(),
+        "@media print{.btn:hover{display:none}}.btn:hover{display:block}"
+    );
+    let expected = "in.css:1:23: .a:hover { display: none } in @media print is gained by b, c
+in.css:1:46: .b:hover { display: block } is gained by a, c
+";
+    assert_eq!((outcome.code, outcome.stdout.as_str()), (1, expected));
+}
+
+#[test]
+fn a_plain_renaming_has_no_gains() {
+    let css = ".a{color:red;float:right}.b{color:blue}.c{color:blue}";
+    let outcome = run("plain", "a btn", css);
+    assert_eq!((outcome.code, outcome.stdout.as_str()), (0, ""));
+}
+
+#[test]
+fn gains_and_exclusions_come_last_and_take_one_line_each() {
+    let css = ":not(.b){}.a,\r\np{i\rb{margin:0\n1px!important}}[class=a]{}";
+    let outcome = run("last", "a btn\nb btn", css);
+    let expected = "in.css:4:16: renaming a to btn changes what this attribute selector matches
+in.css:3:3: i b { margin: 0 1px !important } in .btn, p is gained by b
+in.css:1:7: excluding b now shuts out its whole family
+";
+    assert_eq!((outcome.code, outcome.stdout.as_str()), (1, expected));
 }
 
 #[test]
@@ -100,7 +132,7 @@ fn a_file_that_is_not_utf8_is_refused() {
 }
 
 #[test]
-fn the_example_has_three_conflicts() {
+fn the_example_has_three_conflicts_and_five_gains() {
     let table = include_str!("../../../examples/renames.txt");
     let outcome = run(
         "example",
@@ -117,6 +149,11 @@ conflict over width for .btn in @media (max-width: 600px)
   in.css:14:17: .ui\:button { width: auto } wins
   in.css:13:27: .form-submit { width: 100% } loses by order
 in.css:17:1: copied untouched: invalid selector
+in.css:3:27: .button-group > .button { margin: 0 } is gained by btn-old, cta, form-submit, ui:button
+in.css:4:12: .btn-old { color: black !important } is gained by cta, form-submit, ui:button
+in.css:8:3: .cta { padding: 4px 8px } is gained by btn-old, form-submit, ui:button
+in.css:9:13: &:hover { background: url(glow.cta.png) } in .btn is gained by btn-old, button, form-submit, ui:button
+in.css:14:17: .ui\:button { width: auto } in @media (max-width: 600px) is gained by btn-old, button, cta
 ";
     assert_eq!((outcome.code, outcome.stdout.as_str()), (1, expected));
 }
