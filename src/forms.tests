@@ -35,6 +35,7 @@ fn covered(winner: Str, other: Str) -> Text {
 test covered {
   ".x .a + .a", ".x .b + .b"                       => "b"
   ".x .a + .a", ".x .a + .b"                       => ""
+  ".a i", ":is(.a i, .b i)"                        => "ab"
   ".a.b", ".a.b"                                   => ""
   ".a.b", ".c => &&"                               => "c"
   ".t .a", ".t .a"                                 => "at"

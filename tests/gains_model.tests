@@ -279,11 +279,15 @@ fn rows_of(renames: Table) -> List<Rename> {
     .map(class => Rename { old_name: class.name, new_name: renames[Int(class)].name })
 }
 
-test "the gains are exactly those that the rule gives" (sheet: Sheet, renames: Table) {
-  merged = merge(sheet.written(), rows_of(renames))
-  expect merged.unparsed == []
-  expect merged.gains.map(it => (it.winner.location.line, it.winner.selector, it.members))
-    == sheet.expected_gains(renames)
+test "the gains are exactly those that the rule gives" (sheet: Sheet, drawn: Table) {
+  // A table that's drawn seldom has two families.
+  tables: List<Table> = [drawn, [:b, :b, :d, :d], [:b, :a, :a, :b]]
+  for renames in tables {
+    merged = merge(sheet.written(), rows_of(renames))
+    expect merged.unparsed == []
+    expect merged.gains.map(it => (it.winner.location.line, it.winner.selector, it.members))
+      == sheet.expected_gains(renames)
+  }
 }
 
 test "a member gains nothing if the stylesheet has a copy that's written just for it" (
