@@ -54,9 +54,11 @@ fn worth_judging(usage: Usage, families: Families, edit profiler: Profiler) -> L
     for after, alike in usage.selectors[subject].group_by(listed => listed.after) {
       profiles = alike.map(listed => profiler.profile(subject, listed.run))
       covered = Set.of(profiles.flat_map(profile => profile.covers))
-      if not left_out(profiles[0], covered, families).is_empty() {
-        uneven.add((usage.contexts[subject].1.scope, after))
-      }
+      leaves_one_out = profiles[0].forms.any(((family, form)) => {
+        families.members(family).any(member => not covered.has((member, form)))
+      })
+
+      if leaves_one_out { uneven.add((usage.contexts[subject].1.scope, after)) }
     }
   }
 

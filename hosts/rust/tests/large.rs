@@ -69,6 +69,41 @@ fn deeply_nested_selectors() {
 }
 
 #[test]
+fn a_gain_deep_inside_a_list_of_members() {
+    let (opening, closing) = (":is(".repeat(COUNT), ")".repeat(COUNT));
+    let (rules, ends) = ("&:hover{".repeat(COUNT), "}".repeat(COUNT));
+    let css = format!("{opening}.a,.b{closing}{{{rules}top:0;.a{{top:1}}{ends}}}");
+    let gains = merged(&css).gains;
+    assert_eq!(gains.len(), 1);
+    assert_eq!(gains[0].members, ["b"]);
+    assert_eq!(gains[0].enclosing.len(), COUNT + 1);
+}
+
+#[test]
+fn many_gains_and_exclusions() {
+    let found = merged(&numbered(|n| {
+        format!(".x{n} .a{{top:0;i:not(&){{top:1}}}}")
+    }));
+    assert_eq!((found.gains.len(), found.exclusions.len()), (COUNT, COUNT));
+}
+
+#[test]
+fn a_family_with_many_members() {
+    let renames: Vec<Rename> = (0..COUNT)
+        .map(|n| Rename {
+            old_name: format!("x{n}"),
+            new_name: "btn".into(),
+        })
+        .collect();
+    let css = numbered(|n| format!(".x{n}{{top:0}}")) + &numbered(|n| format!(".x{n},"));
+    let gains = merge(&(css + "p{left:0}.x0{right:0}"), &renames)
+        .unwrap()
+        .gains;
+    assert_eq!(gains.len(), 1);
+    assert_eq!(gains[0].members.len(), COUNT - 1);
+}
+
+#[test]
 fn many_things_that_are_never_closed() {
     for opening in ["{", "(", "/* ", "url(", "'\n"] {
         assert_eq!(merged(&opening.repeat(COUNT)).unparsed.len(), 1);
