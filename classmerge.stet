@@ -159,6 +159,22 @@ export fn merge(css: Str, rows: [Rename]) -> Merged fails BadRename {
     }
   }
 
+  // Each gain is of a declaration in the text, and names at least one member, in order.
+  claim if succeeds and Tokens(css) returns text {
+    every gain in result.gains { gains.is_well_formed(gain, text) }
+  }
+
+  // A declaration that's reported as unparsed is never gained.
+  claim if succeeds {
+    every gain in result.gains {
+      every part in result.unparsed {
+        gains.is_outside(gain, part.location.start, part.location.end)
+      }
+    }
+  }
+
+  claim if succeeds { gains.are_in_order(result.gains) }
+
   new_names = Table(rows)
   source = Tokens(css)
   locator = Locator(source)
@@ -181,6 +197,11 @@ export fn merge(css: Str, rows: [Rename]) -> Merged fails BadRename {
   excluders = exclusions.find(source, sheet.rules, families)
   profiler = Profiler(source, sheet.rules, new_names, families, excluders)
   spreading = spreads.find(source, sheet.rules, usage, families, profiler)
+  prove every spread in spreading {
+    every part in sheet.skipped {
+      stylesheet.are_apart(spread.winner.declaration.run, part.run)
+    }
+  }
 
   Merged {
     css: rewriting.apply(css, edits),
@@ -188,7 +209,7 @@ export fn merge(css: Str, rows: [Rename]) -> Merged fails BadRename {
     conflicts: found,
     unparsed,
     attribute_selectors,
-    gains: spreading.map(spread => gains.describe(spread, reporter)),
+    gains: gains.describe(spreading, reporter),
     exclusions: excluders.map(excluder => exclusions.describe(excluder, locator)),
   }
 }

@@ -64,7 +64,7 @@ pub spec fn quotes_the_text(conflict: Conflict, tokens: Tokens) -> Bool {
     and every loser in conflict.losers { is_quoted(loser.contender, tokens) }
 }
 
-spec fn is_quoted(contender: Contender, tokens: Tokens) -> Bool {
+pub spec fn is_quoted(contender: Contender, tokens: Tokens) -> Bool {
   any declaration: Declaration {
     stylesheet.is_written(declaration, tokens)
       and contender.location.start == tokens.items[declaration.run.start].start
@@ -81,7 +81,7 @@ pub spec fn is_outside(conflict: Conflict, start: Int, end: Int) -> Bool {
     and every loser in conflict.losers { lies_outside(loser.contender.location, start, end) }
 }
 
-spec fn lies_outside(location: Location, start: Int, end: Int) -> Bool {
+pub spec fn lies_outside(location: Location, start: Int, end: Int) -> Bool {
   location.end <= start or end <= location.start
 }
 

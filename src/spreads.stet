@@ -6,13 +6,28 @@ import ./forms { Form, Profile, Profiler }
 import ./stylesheet { Rule }
 import ./terms { Id }
 import ./tokens { Tokens }
-import ./usage { Listed, Usage, Use, entries_by_longhand }
+import ./usage { Listed, Usage, Use, comes_from, entries_by_longhand }
 
 // A declaration that wins something for one merged selector, and the members that gain it.
 pub data Spread { winner: Entry, members: List<Text> }
 
 // Each selector's Profile, by the index of its first token.
 type Profiles = Map<Size, Profile>
+
+// There's at least one, and they're in the order of their bytes.
+pub spec fn are_sorted_names(members: [Text]) -> Bool {
+  members.size > 0 and every at in 1..members.size { members[at - 1] <= members[at] }
+}
+
+pub spec fn is_sound(spread: Spread, rules: [Rule], tokens: Tokens) -> Bool {
+  comes_from(spread.winner, rules, tokens) and are_sorted_names(spread.members)
+}
+
+pub spec fn are_in_order(spreads: [Spread]) -> Bool {
+  every at in 1..spreads.size {
+    spreads[at - 1].winner.declaration.run.start <= spreads[at].winner.declaration.run.start
+  }
+}
 
 // Returns them in the order of their declarations, and then of their selectors.
 pub fn find(
@@ -22,6 +37,9 @@ pub fn find(
   families: Families,
   take profiler: Profiler,
 ) -> List<Spread> {
+  claim every spread in result { is_sound(spread, rules, tokens) }
+  claim are_in_order(result)
+
   if families.mentions.is_empty() { return [] }
 
   chosen = worth_judging(usage, families, edit profiler)
@@ -75,15 +93,25 @@ fn spreads_among(
   profiles: Profiles,
   families: Families,
 ) -> List<Spread> {
+  claim every spread in result { is_sound(spread, rules, tokens) }
+
   var gainers = Map<Entry, Set<Text>>()
   for _, entries in entries_by_longhand(tokens, rules, group) {
+    invariant every entry, names in gainers { comes_from(entry, rules, tokens) and names.size > 0 }
+
     winner = cascade.judge(entries).winner
     covered = Set.of(entries.flat_map(entry => profiles[entry.selector.start].covers))
     members = left_out(profiles[winner.selector.start], covered, families)
     if not members.is_empty() { gainers.get_or_insert(winner, Set()).extend(members) }
   }
 
-  gainers.map((winner, members) => Spread { winner, members: members.keys().sorted() })
+  gainers.map((winner, members) => Spread { winner, members: in_order(members) })
+}
+
+fn in_order(members: Set<Text>) -> List<Text> {
+  claim if members.size > 0 { are_sorted_names(result) }
+
+  members.keys().sorted()
 }
 
 // Returns the members whose forms of a selector aren't among those that are covered.
