@@ -175,6 +175,32 @@ export fn merge(css: Str, rows: [Rename]) -> Merged fails BadRename {
 
   claim if succeeds { gains.are_in_order(result.gains) }
 
+  // Each merged class inside `:not()` or a scope's limit is reported, or is in an unparsed part.
+  claim if succeeds and Tokens(css) returns text {
+    every at, token in text.items {
+      if outline.is_class(text, at)
+          and outline.is_excluded(text, at)
+          and renames.is_merged(rows, text.meaning(at)) {
+        (any report in result.exclusions { exclusions.is_report_of(report, text, at) })
+          or any part in result.unparsed {
+            part.location.start <= token.start and token.end <= part.location.end
+          }
+      }
+    }
+  }
+
+  // Each exclusion is in one of those places, and is an `&` or a class that the table names.
+  claim if succeeds and Tokens(css) returns text {
+    every report in result.exclusions {
+      any at in 0..text.items.size {
+        exclusions.is_report_of(report, text, at)
+          and outline.is_excluded(text, at)
+          and (text.items[at].kind == :mark('&')
+            or (outline.is_class(text, at) and renames.is_named(rows, text.meaning(at))))
+      }
+    }
+  }
+
   new_names = Table(rows)
   source = Tokens(css)
   locator = Locator(source)
@@ -195,6 +221,13 @@ export fn merge(css: Str, rows: [Rename]) -> Merged fails BadRename {
   found = contested.map(contest => reporter.describe(contest))
   families = Families(rows, source, sheet.classes)
   excluders = exclusions.find(source, sheet.rules, families)
+  shut_out = excluders.map(excluder => exclusions.describe(excluder, locator))
+  prove every at in sheet.classes {
+    if outline.is_excluded(source, at) and renames.is_merged(rows, source.meaning(at)) {
+      any report in shut_out { exclusions.is_report_of(report, source, at) }
+    }
+  }
+
   profiler = Profiler(source, sheet.rules, new_names, families, excluders)
   spreading = spreads.find(source, sheet.rules, usage, families, profiler)
   prove every spread in spreading {
@@ -210,6 +243,6 @@ export fn merge(css: Str, rows: [Rename]) -> Merged fails BadRename {
     unparsed,
     attribute_selectors,
     gains: gains.describe(spreading, reporter),
-    exclusions: excluders.map(excluder => exclusions.describe(excluder, locator)),
+    exclusions: shut_out,
   }
 }

@@ -8,7 +8,9 @@ fn families_in(css: Str, rows: Str) -> Families {
 }
 
 fn listed(css: Str, rows: Str) -> Text {
-  families_in(css, rows).by_name.map((name, members) => "{name}={members.join("")}").join(" ")
+  var found = families_in(css, rows).by_name
+  found.retain((_, members) => members.size > 1)
+  found.map((name, members) => "{name}={members.join("")}").join(" ")
 }
 
 test listed {

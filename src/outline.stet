@@ -1,6 +1,7 @@
 // Says where a stylesheet's selectors are, for the claims on `merge`. It goes only by brackets,
 // semicolons and a few names, and doesn't ask the parser, which is proved to agree with it.
 
+import ./names
 import ./preludes { at_rule_kind }
 import ./selectors
 import ./tokens { Tokens, first_mark, group_end }
@@ -16,6 +17,23 @@ pub spec fn is_class(tokens: Tokens, at: Int) -> Bool {
 // The same, for the `[` of an attribute selector.
 pub spec fn is_attribute(tokens: Tokens, at: Int) -> Bool {
   is_in_selector(tokens, at) and tokens.items.get(at)?.kind == :mark('[')
+}
+
+// The token at `at` is inside `not(…)`, or `to (…)` as in a scope's limit.
+pub spec fn is_excluded(tokens: Tokens, at: Int) -> Bool {
+  opaque
+
+  at < tokens.items.size and any opener in 0..at {
+    at < group_end(tokens.items, opener) and opens_exclusion(tokens, opener)
+  }
+}
+
+pub spec fn opens_exclusion(tokens: Tokens, at: Int) -> Bool {
+  require 0 <= at < tokens.items.size
+
+  kind = tokens.items[at].kind
+  (kind == :function and names.without_vendor(tokens.meaning(at).lower_ascii()) == "not")
+    or (kind == :mark('(') and at > 0 and tokens.is_word(at - 1, "to"))
 }
 
 // The token at `at` is in a style rule's selectors, or in a scope's prelude.

@@ -50,6 +50,18 @@ pub spec fn is_renamed(rows: [Rename], class: Str) -> Bool {
   any row in rows { row.old_name == class and row.new_name != class }
 }
 
+// The table gives `class` the same new name as another old name.
+pub spec fn is_merged(rows: [Rename], class: Str) -> Bool {
+  any row in rows {
+    row.old_name == class
+      and any other in rows { other.old_name != class and other.new_name == row.new_name }
+  }
+}
+
+pub spec fn is_named(rows: [Rename], class: Str) -> Bool {
+  any row in rows { row.old_name == class or row.new_name == class }
+}
+
 pub fn Table.new(rows: [Rename]) -> Table {
   claim succeeds == is_valid_table(rows)
 
