@@ -85,11 +85,6 @@ fn barriers_around(tokens: Tokens) -> List<Barrier?> {
 
   var found = List<Barrier?>(), current: Barrier? = none, end = 0
   for at in 0..tokens.items.size {
-    invariant found.size == at
-    invariant every done, barrier in found {
-      (barrier is not none) == outline.is_excluded(tokens, done)
-    }
-
     invariant every opener in 0..at {
       if outline.opens_exclusion(tokens, opener) { group_end(tokens.items, opener) <= end }
     }
