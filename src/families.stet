@@ -80,6 +80,14 @@ fn grouped(by_member: Map<Text, Text>) -> Map<Text, List<Text>> {
   by_name
 }
 
-pub fn Families.family_of(self, member: Str) -> Str { @by_member[member] }
+pub fn Families.family_of(self, member: Str) -> Str {
+  require @by_member.has(member)
 
-pub fn Families.members(self, family: Str) -> [Text] { @by_name[family] }
+  @by_member[member]
+}
+
+pub fn Families.members(self, family: Str) -> [Text] {
+  require @by_name.has(family)
+
+  @by_name[family]
+}
