@@ -1,8 +1,7 @@
 # Notes
 
 ## Open questions about the spec
-- **Is the `&` in `@scope (.a) { i:not(&) {} }` an exclusion?** Taken as no. Directly inside a scope, or in its limit, `&` stands for the one element that's the root, and not for a selector, so it shuts out no family. The rule gives gains instead.
-- **Does a member gain what it had through a list of another family?** Taken as yes, since only the member's own family is set aside. In `.t, .u { .a { top: 0 } } .t .b { top: 1 }`, `a` gains `top`, because `:is(.t, .u) .a` isn't identical to `.t .a`.
+- **Are two spellings the same even where a browser tells them apart?** Taken as yes, since the ticket makes no exception for any property or function. So nothing is reported for `flex: 0` against `flex: 0px`, `calc(0 + 1px)` against `calc(0px + 1px)`, `--gap: 0` against `--gap: 0px`, or `z-index: 1` against `z-index: 1.0`.
 
 ## Rules that must always hold
 1. Only whole class names in selectors change, and only as my table says.
@@ -15,6 +14,7 @@
 8. A declaration that's reported as unparsed never wins, loses or hides a conflict.
 9. If a member's form of a winner's selector gets a property that it didn't set before, a gain or an exclusion tells me.
 10. I'm never told that a member gains a declaration if its form already set all that it wins.
+11. I'm not told of a conflict that's only over how a number, a zero length or a hex color is spelled.
 
 ## Other rules
 Renaming:
@@ -32,16 +32,22 @@ Selectors on the class attribute:
 
 Conflicts:
 - They're found within one text. To compare several files, join them in the order in which the page loads them, without their byte order marks.
-- Selectors are identical whatever their whitespace, comments, escapes and quotes, the case of their element, attribute and pseudo-class names, how an `:nth-child()` formula is written, and the order within a compound or a list of selectors. `.btn.btn` isn't `.btn`, since it's more specific. Other arguments are compared like values, so `:dir(RTL)` isn't `:dir(rtl)`.
+- Selectors are identical whatever their whitespace, comments, escapes and quotes, the case of their element, attribute and pseudo-class names, how an `:nth-child()` formula is written, and the order within a compound or a list of selectors. `.btn.btn` isn't `.btn`, since it's more specific. Other arguments are compared by their tokens, so `:dir(RTL)` isn't `:dir(rtl)`, and `:x(.5)` isn't `:x(0.5)`.
 - `&` is `:is(…)` of the selectors around it, and `:is(…)` of one selector is that selector. So a rule that's nested in one selector is identical to its flat form, and `:is(.btn, .btn)` to `.btn`. Two in one compound, as in `&&`, aren't written out if each has over 64 simple selectors.
 - A rule that's nested in a list isn't identical to its flat forms. `.btn, .link { &:hover {} }` is `:is(.btn, .link):hover`, so it isn't compared with `.btn:hover`.
 - As in CSS, `&` never stands for a pseudo-element, so `.a::before { &:hover {} }` isn't compared with `.a::before:hover`.
-- Conditions are compared by their tokens, in any order of nesting. `(min-width: 1px)` isn't `(width >= 1px)`. The case of names and strings matters only in `@container` and `@document`, and in names such as `--Wide`.
+- Conditions are compared by their tokens, in any order of nesting. `(min-width: 1px)` isn't `(width >= 1px)`, and `(min-width: 0)` isn't `(min-width: 0px)`. The case of names and strings matters only in `@container` and `@document`, and in names such as `--Wide`.
 - A cascade layer is an enclosing condition, so rules in different layers aren't compared.
 - A class that already had the new name competes like any other.
 - Each old selector is represented by the declaration that it used to get, so overrides that were already there aren't reported. Fallbacks aren't compared: the last valid declaration counts, even if a browser wouldn't know its value.
 - A conflict between shorthands is reported once, however many longhands it's over. Losers that share a declaration are in the order of their selectors.
-- Values are compared by their tokens, ignoring the case of units, functions and hex colors. `red`, `RED` and `#f00` count as different. An id that looks like a hex color, as in `element(#Add)`, is taken for one.
+- Values are compared by their tokens, ignoring the case of units, functions and hex colors. `red`, `RED` and `#f00` count as different, and so do `1in` and `96px`.
+- These are the same anywhere in a value, even a custom property's, but not inside a string or a URL:
+  - Equal numbers with the same unit, such as `.9`, `+0.9` and `0.90`, or `100` and `1e2`. Nothing is rounded, however long the number or its exponent is, and `-0` is `0`.
+  - A plain zero, and a zero in any unit of length, including those of fonts, viewports and containers. Other zeros keep their units, such as `0%`, `0s`, `0deg` and `0fr`.
+  - A short hex color and its long form, and either of them with an alpha of `f` or `ff`.
+- The id in `element(#add)` is a selector, so it isn't `element(#aadddd)`. But if it looks like a hex color, its case is ignored.
+- An old selector whose property, value and importance are the winner's isn't a loser, and a conflict with no loser isn't reported. Reports quote values as they were written.
 - `red` is set differently from `red !important`.
 - `all` and the shorthands in src/shorthands.stet compete with the properties that they set. Their values aren't taken apart, so `margin: 0` is reported against `margin-top: 0`.
 - An older name, such as `word-wrap` or `grid-gap`, is the same property as the standard one.
@@ -55,6 +61,7 @@ Gains:
 - Each family counts that the winner's selector names, itself or in the rules and scopes around it. A member's form is all of that with every class of the family written as that member. Other families stay as written.
 - The member gains the declaration unless an old selector that became this one set that property, to any value, and is identical to the member's form.
 - For that comparison, the old selector's alternatives that need another member of the family are set aside, in any list. So `.a, .b { &:hover { top: 0 } }` gives neither a gain.
+- Only the member's own family is set aside. In `.t, .u { .a { top: 0 } } .t .b { top: 1 }`, `a` gains `top`, because `:is(.t, .u) .a` isn't identical to `.t .a`.
 - A shorthand, or `all`, is gained if it wins anything that the member didn't set.
 - Unparsed rules and declarations neither spread nor count as set.
 - There's one gain for each declaration and merged selector, in the order of the declarations and then of the selectors. Its members are sorted by their bytes.
@@ -62,6 +69,7 @@ Gains:
 
 Exclusions:
 - One is a member's name at any depth inside `:not()` or a scope's limit, or an `&` inside `:not()` that stands for a selector with a member in it. They're in the order of the text, and leave out unparsed parts.
+- An `&` that's a scope's root is no exclusion, since it stands for one element and not for a selector. So `@scope (.a) { i:not(&) { top: 0 } }` gives gains instead.
 - A selector that has an exclusion, itself or in the rules and scopes around it, gives that family no gains. The other selectors in its list, and the other families, still get theirs.
 
 The build tool:
