@@ -101,6 +101,7 @@ test "each family is tried with the others as they're written" {
   expect gains(`.t .a,.u .b{top:0}`) == ".t .a top:0 for b c u"
   expect gains(`.u .a,.t .a,.t .b,.t .c{top:0}`) == ".u .a top:0 for b c"
   expect gains(`.t .a,.t .b,.t .c,.u .a{top:0}`) == ""
+  expect merged(`.t .a,.t .b,.u .a{top:0}`, "a>btn b>btn t>bar u>bar").gains == []
   expect gains(`.t,.u{.a{top:0}}.t .b{top:1}`) == ".t .b top:1 for a c u"
 }
 
