@@ -1,5 +1,5 @@
-// Gives values and conditions one spelling, so that they can be compared as text. It evens out only
-// what never has a meaning, so `red` and `#f00` stay different.
+// Gives tokens one spelling, so that conditions and selectors' arguments can be compared as text.
+// It evens out only what never has a meaning, so `red` and `#f00` stay different.
 
 import ./names
 import ./tokens { Run, Tokens }
@@ -18,7 +18,7 @@ fn words(tokens: Tokens, run: Run) -> List<Text> {
   List.filled_by(run.end - run.start, index => word(tokens, run.start + index, run.end))
 }
 
-fn word(tokens: Tokens, at: Size, end: Size) -> Text {
+pub fn word(tokens: Tokens, at: Size, end: Size) -> Text {
   meaning = tokens.meaning(at)
   match tokens.items[at].kind {
     :name => names.escape(meaning)
@@ -36,14 +36,16 @@ fn word(tokens: Tokens, at: Size, end: Size) -> Text {
 }
 
 fn number(tokens: Tokens, at: Size) -> Text {
-  (amount, unit) = tokens.number_and_unit(at)
-  amount.lower_ascii() + if unit is "" | "%" { unit } else { named_unit(unit) }
+  (amount, written_unit) = tokens.number_and_unit(at)
+  amount.lower_ascii() + unit(written_unit)
 }
 
 // A first `e` is escaped, so that the unit `e3` doesn't look like an exponent.
-fn named_unit(written: Str) -> Text {
-  unit = names.escape(names.unescape(written).lower_ascii())
-  if unit.strip_prefix("e") is some(rest) { `\65 ` + rest } else { unit }
+pub fn unit(written: Str) -> Text {
+  if written is "" | "%" { return written }
+
+  name = names.escape(names.unescape(written).lower_ascii())
+  if name.strip_prefix("e") is some(rest) { `\65 ` + rest } else { name }
 }
 
 fn is_between_spaces(tokens: Tokens, at: Size, end: Size) -> Bool {

@@ -4,10 +4,10 @@ import ./cascade { Entry }
 import ./identity { Context, Identity, Target }
 import ./renames { Table }
 import ./shorthands
-import ./spelling
 import ./stylesheet { Rule }
 import ./terms { Id }
 import ./tokens { Run, Tokens }
+import ./values
 
 // One of a rule's own selectors, before and after the merge.
 pub data Listed { before: Id, after: Id, run: Run }
@@ -72,7 +72,7 @@ pub spec fn is_parsed(entry: Entry, rules: [Rule]) -> Bool {
 pub spec fn comes_from(entry: Entry, rules: [Rule], tokens: Tokens) -> Bool {
   is_parsed(entry, rules)
     and entry.property == shorthands.standard_name(entry.declaration.property)
-    and entry.value == spelling.canonical(tokens, entry.declaration.value)
+    and entry.value == values.canonical(tokens, entry.declaration.value)
 }
 
 pub fn entries_by_longhand(tokens: Tokens, rules: [Rule], group: [Use]) -> Map<Text, List<Entry>> {
@@ -105,7 +105,7 @@ fn entries_of(tokens: Tokens, rules: [Rule], group: [Use]) -> List<Entry> {
         selector: use.selector,
         declaration,
         property: shorthands.standard_name(declaration.property),
-        value: spelling.canonical(tokens, declaration.value),
+        value: values.canonical(tokens, declaration.value),
       })
     }
   }
