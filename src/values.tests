@@ -29,3 +29,25 @@ test are_alike {
   "url(.5)", "url(0.5)"                  => false
   "calc(1px + 2px)", "calc(1px +2px)"    => false
 }
+
+// The units are put together here, so that a slip in the other list shows.
+test "a zero in any unit of length is a plain zero, but no other number loses its unit" {
+  var units: List<Text> = ["cm", "mm", "Q", "in", "pc", "pt", "px", "PX", `p\78`, `\65m`]
+  for font in ["em", "ex", "cap", "ch", "ic", "lh"] { units.append(["{font}", "r{font}"]) }
+  for box in ["v", "sv", "lv", "dv", "cq"] {
+    for side in ["w", "h", "i", "b", "min", "max"] { units.push("{box}{side}") }
+  }
+
+  for unit in units {
+    for zero in ["0", "-0.0", "+.0", "0e5"] { expect are_alike("0", "{zero}{unit}") }
+    expect not are_alike("1", "1{unit}")
+    expect not are_alike("0", "1e-999{unit}")
+  }
+}
+
+test "other zeros keep their units" {
+  units = `% s ms deg grad rad turn hz khz fr dpi dpcm dppx x e pxx p px- \%`.words().list()
+  spellings = units.map(unit => spelled("0{unit}"))
+  expect Set.of(spellings + [spelled("0")]).size == units.size + 1
+  expect units.map(unit => spelled("-0.0{unit.upper_ascii()}")) == spellings
+}

@@ -2,8 +2,8 @@
 
 import classmerge { Merged, Rename, merge }
 
-fn merged(css: Str) -> Merged {
-  merge(css, ["a", "b"].map(old_name => Rename { old_name, new_name: "btn" }))
+fn merged(css: Str, old_names: Str = "a b") -> Merged {
+  merge(css, old_names.words().map(old_name => Rename { old_name, new_name: "btn" }))
 }
 
 fn against(first: Str, second: Str) -> Merged { merged(".a\{{first}}.b\{{second}}") }
@@ -12,6 +12,7 @@ test "two spellings of one value don't conflict" {
   (first, second) = each(
     ("width:1e2px", "width:100.0px"),
     ("color:rgba(0,0,0,.5)", "color:rgba(0,0,0,0.50)"),
+    ("margin:0", "margin:0px"),
     ("--x:.5!important", "--x:0.5!important"),
   )
 
@@ -20,6 +21,7 @@ test "two spellings of one value don't conflict" {
 
 test "different values conflict, and are quoted as they were written" {
   (property, first, second) = each(
+    ("height", "0", "0%"),
     ("width", "10px", "1px"),
     ("width", ".1px", "0.10000000000000000001px"),
     ("content", `".5"`, `"0.5"`),
@@ -30,8 +32,28 @@ test "different values conflict, and are quoted as they were written" {
     == [(second, [first])]
 }
 
+// Each conflict's winner and losers.
+fn outcomes(result: Merged) -> List<Text> {
+  result.conflicts.map(conflict => {
+    losers = conflict.losers.map(loser => "{loser.contender.selector} by {loser.lost_by.name}")
+    "{conflict.winner.selector} {conflict.winner.value} beats {losers.join(", ")}"
+  })
+}
+
+test "an old selector whose value is the same as the winner's isn't a loser" {
+  expect outcomes(merged(`.a{top:0}.b{top:1px}.c{top:0px}`, "a b c"))
+    == [".c 0px beats .b by order"]
+}
+
+test "importance still counts, and shorthands aren't taken apart" {
+  expect outcomes(against("top:0!important", "top:0px")) == [".a 0 beats .b by importance"]
+  expect outcomes(against("margin:0", "margin-top:0px")) == [".b 0px beats .a by order"]
+  expect outcomes(against("margin:0", "margin:0px 0px")) == [".b 0px 0px beats .a by order"]
+}
+
 test "selectors and conditions keep their own spellings" {
   css = each(
+    `@media (min-width:0){.a{top:1px}}@media (min-width:0px){.b{top:2px}}`,
     `@media (min-width:.5em){.a{top:1px}}@media (min-width:0.5em){.b{top:2px}}`,
     `@container (width>.5em){.a{top:1px}}@container (width>0.5em){.b{top:2px}}`,
     `.a:x(1){top:1px}.b:x(1.0){top:2px}`,
