@@ -51,3 +51,41 @@ test "other zeros keep their units" {
   expect Set.of(spellings + [spelled("0")]).size == units.size + 1
   expect units.map(unit => spelled("-0.0{unit.upper_ascii()}")) == spellings
 }
+
+// The model is each color's four channels. Hashes of other lengths are only themselves.
+test "hex colors are alike just if their channels are" {
+  var spellings = Map<List<Int>, Text>(), colors = Map<Text, List<Int>>()
+  for size in 1..=9 {
+    for bits in 0..1 << size {
+      digits = List.filled_by(size, at => if (bits >> at) & 1 == 1 { 15 } else { 3 })
+      channels: List<Int> = match size {
+        3 | 4 => digits.map(digit => digit * 17)
+        6 | 8 => digits.chunks(2).map(pair => pair[0] * 16 + pair[1])
+        else => digits
+      }
+
+      color = if channels.size == 3 { channels + [255] } else { channels }
+      word = spelled("#" + digits.map(digit => digit.hex(1)).join(""))
+      expect spellings.get_or_insert(color, word) == word
+      expect colors.get_or_insert(word, color) == color
+    }
+  }
+}
+
+test "only a hex color is lengthened" {
+  (first, second, is_same) = each(
+    ("#aBc", "#AAbbCCfF", true),
+    (`#\61 bc`, "#aabbcc", true),
+    ("linear-gradient(#abc, #0008)", "linear-gradient(#aabbcc, #00000088)", true),
+    ("element(#a) #abc", "element(#a) #aabbcc", true),
+    ("element(#Add)", "element(#add)", true),
+    ("element(#add)", "element(#aadddd)", false),
+    ("-MOZ-Element( #add )", "-MOZ-Element( #addf )", false),
+    ("#xyz", "#xxyyzz", false),
+    ("url(#abc)", "url(#aabbcc)", false),
+    ("'#abc'", "'#aabbcc'", false),
+    ("abc", "aabbcc", false),
+  )
+
+  expect are_alike(first, second) == is_same
+}

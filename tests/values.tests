@@ -8,8 +8,17 @@ fn merged(css: Str, old_names: Str = "a b") -> Merged {
 
 fn against(first: Str, second: Str) -> Merged { merged(".a\{{first}}.b\{{second}}") }
 
+test "a merge that only brings spellings together reports nothing, and keeps each of them" {
+  result = against("margin:0;opacity:.9;color:#333", "margin:0px;opacity:0.90;color:#333333")
+  expect result.conflicts == [] and result.gains == []
+  expect result.css
+    == `.btn{margin:0;opacity:.9;color:#333}.btn{margin:0px;opacity:0.90;color:#333333}`
+}
+
 test "two spellings of one value don't conflict" {
   (first, second) = each(
+    ("box-shadow:0 0 .5em #0008", "box-shadow:0px -0.0rem +0.50EM #00000088"),
+    ("color:#FFFF", "color:#ffffff"),
     ("width:1e2px", "width:100.0px"),
     ("color:rgba(0,0,0,.5)", "color:rgba(0,0,0,0.50)"),
     ("margin:0", "margin:0px"),
@@ -24,6 +33,8 @@ test "different values conflict, and are quoted as they were written" {
     ("height", "0", "0%"),
     ("width", "10px", "1px"),
     ("width", ".1px", "0.10000000000000000001px"),
+    ("color", "#3338", "#333333"),
+    ("color", "red", "#f00"),
     ("content", `".5"`, `"0.5"`),
   )
 
@@ -53,6 +64,8 @@ test "importance still counts, and shorthands aren't taken apart" {
 
 test "selectors and conditions keep their own spellings" {
   css = each(
+    `#abc .a{top:1px}#aabbcc .b{top:2px}`,
+    `@supports (color:#abc){.a{top:1px}}@supports (color:#aabbcc){.b{top:2px}}`,
     `@media (min-width:0){.a{top:1px}}@media (min-width:0px){.b{top:2px}}`,
     `@media (min-width:.5em){.a{top:1px}}@media (min-width:0.5em){.b{top:2px}}`,
     `@container (width>.5em){.a{top:1px}}@container (width>0.5em){.b{top:2px}}`,

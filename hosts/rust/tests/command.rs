@@ -41,6 +41,17 @@ fn a_clean_merge_is_silent() {
 }
 
 #[test]
+fn one_value_spelled_two_ways_is_copied_silently() {
+    let css = ".a{margin:0;opacity:.9;color:#333}.b{margin:0px;opacity:0.90;color:#333333}";
+    let outcome = run("spellings", "a btn\nb btn", css);
+    assert_eq!(
+        outcome.written.unwrap(),
+        ".btn{margin:0;opacity:.9;color:#333}.btn{margin:0px;opacity:0.90;color:#333333}"
+    );
+    assert_eq!((outcome.code, outcome.stdout.as_str()), (0, ""));
+}
+
+#[test]
 fn an_unparsed_rule_is_copied_and_located() {
     let outcome = run("unparsed", "a btn", ".a {}\n  .a..b {}");
     assert_eq!(outcome.written.unwrap(), ".btn {}\n  .a..b {}");
