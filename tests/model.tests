@@ -26,9 +26,16 @@ table Wrapper   | opening: Str                           | closing: Str | meanin
   both_reversed | `@supports (x:.btn) { @MEDIA PRINT {`  | `}}`         | 2
 }
 
+// Each row is one value, and the last two only just differ.
+table Value  | short: Str      | long: Str {
+  red        | "red"           | `r\65 d`
+  red_in_hex | "#f00"          | "#FF0000ff"
+  shadow     | "0 .5em #0008"  | "-0.0rem +5e-1EM #00000088"
+  percent    | "0% .5em #0008" | "0.0% 0.50em #00000088"
+}
+
 type Property = color | fill
-type Value = red | blue
-data Declaration { property: Property, value: Value, is_important: Bool }
+data Declaration { property: Property, value: Value, is_long: Bool, is_important: Bool }
 data Selector { class: Class, shape: Shape, is_escaped: Bool }
 type Selectors = List<Selector> where 1 <= it.size <= 3
 type Declarations = List<Declaration> where 1 <= it.size <= 3
@@ -48,6 +55,10 @@ fn write_selector(selector: Selector, renames: Table) -> Text {
   selector.shape.pattern.replace("%", if keeps_escapes { class.escaped } else { class.written })
 }
 
+fn Declaration.written(self) -> Text {
+  "{@property.name}: {if @is_long { @value.long } else { @value.short }}"
+}
+
 const broken_rule = `.btn, .btn-x..y { color: green !important }`
 
 // Each declaration begins a line, and nothing else does. Each rule is followed by a broken one.
@@ -58,7 +69,7 @@ fn write(rules: [Rule], renames: Table) -> Text {
     css.add(rule.selectors.map(selector => write_selector(selector, renames)).join(" ,") + `{`)
     for declaration in rule.declarations {
       importance = if declaration.is_important { "!important" } else { "" }
-      css.add("\n{declaration.property.name}: {declaration.value.name}{importance};")
+      css.add("\n{declaration.written()}{importance};")
     }
 
     css.add(`}` + broken_rule + rule.wrapper.closing)
@@ -102,7 +113,7 @@ fn expected_losses(rules: [Rule], renames: Table) -> List<(Int, Int, Bool)> {
     for class in Class.all {
       before = cascaded(rivals.filter(setting => setting.class == class)) else continue
       by_importance = after.declaration.is_important and not before.declaration.is_important
-      if before.declaration != after.declaration {
+      if before.declaration.value != after.declaration.value or by_importance {
         losses.push((after.line, before.line, by_importance))
       }
     }
@@ -162,7 +173,7 @@ test "a declaration that a browser drops is located, and never wins, loses or hi
       (kept, rest) = line.cut(';')
       after = rest else return "{line}"
       (declaration, flaw) = dropped[inserted.size % dropped.size]
-      written = flaw.pattern.replace("%", "{declaration.property.name}: {declaration.value.name}")
+      written = flaw.pattern.replace("%", declaration.written())
       inserted.push(written + if declaration.is_important { "!important;" } else { ";" })
       "{kept};{inserted[inserted.size - 1]}{after}"
     })

@@ -38,6 +38,20 @@ fn many_rules_for_one_selector() {
 }
 
 #[test]
+fn numbers_with_a_million_digits() {
+    let (zeros, nines) = ("0".repeat(10 * COUNT), "9".repeat(10 * COUNT));
+    for (first, second, conflicts) in [
+        (format!("1{zeros}"), format!("1e{}", zeros.len()), 0),
+        (format!("10e{nines}"), format!("1e1{zeros}"), 0),
+        (format!("1e{nines}"), format!("1e1{zeros}"), 1),
+        (format!("1.{zeros}1"), format!("1.{zeros}"), 1),
+    ] {
+        let css = format!(".a{{top:{first}px}}.b{{top:{second}px}}");
+        assert_eq!(merged(&css).conflicts.len(), conflicts);
+    }
+}
+
+#[test]
 fn many_selectors_on_the_class_attribute() {
     let long = format!("[class='{}b']{{}}", numbered(|n| format!("x{n} ")));
     let css = numbered(|n| format!("[class*='x{n} a' i],")) + &long;
