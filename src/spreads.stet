@@ -97,7 +97,8 @@ fn spreads_among(
 
   var gainers = Map<Entry, Set<Text>>()
   for _, entries in entries_by_longhand(tokens, rules, group) {
-    invariant every entry, names in gainers { comes_from(entry, rules, tokens) and names.size > 0 }
+    invariant every entry, _ in gainers { comes_from(entry, rules, tokens) }
+    invariant every _, names in gainers { names.size > 0 }
 
     winner = cascade.judge(entries).winner
     covered = Set.of(entries.flat_map(entry => profiles[entry.selector.start].covers))
