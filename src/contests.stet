@@ -6,6 +6,7 @@ import ./shorthands
 import ./stylesheet { Rule }
 import ./tokens { Run, Tokens }
 import ./usage { Use, Usage, comes_from, entries_by_longhand, is_parsed }
+import ./values
 
 pub data Contest { property: Text, verdict: Verdict }
 
@@ -19,6 +20,20 @@ pub spec fn is_decisive(verdict: Verdict, tokens: Tokens) -> Bool {
       stylesheet.is_written(loser.declaration, tokens)
         and not cascade.outranks_or_ties(loser, verdict.winner)
     }
+}
+
+// Each loser has another property, importance or value than the winner, and not just another
+// spelling.
+pub spec fn has_real_differences(verdict: Verdict, tokens: Tokens) -> Bool {
+  opaque
+
+  winner = verdict.winner.declaration
+  every loser in verdict.losers {
+    other = loser.declaration
+    other.property != winner.property
+      or other.is_important != winner.is_important
+      or values.canonical(tokens, other.value) != values.canonical(tokens, winner.value)
+  }
 }
 
 // All of its declarations are among those that were parsed.
@@ -36,7 +51,9 @@ pub spec fn is_outside(verdict: Verdict, part: Run) -> Bool {
 pub fn find(tokens: Tokens, rules: [Rule], usage: Usage) -> List<Contest> {
   proved require stylesheet.have_real_declarations(rules, tokens)
   claim every contest in result {
-    is_decisive(contest.verdict, tokens) and is_among(contest.verdict, rules)
+    is_decisive(contest.verdict, tokens)
+      and is_among(contest.verdict, rules)
+      and has_real_differences(contest.verdict, tokens)
   }
 
   var contests = List<Contest>()
@@ -80,13 +97,17 @@ fn merged<T: Key + Copy + Plain>(changes: [(T, T)]) -> Set<T> {
 fn contests_among(tokens: Tokens, rules: [Rule], group: [Use]) -> List<Contest> {
   proved require stylesheet.have_real_declarations(rules, tokens)
   claim every contest in result {
-    is_decisive(contest.verdict, tokens) and is_among(contest.verdict, rules)
+    is_decisive(contest.verdict, tokens)
+      and is_among(contest.verdict, rules)
+      and has_real_differences(contest.verdict, tokens)
   }
 
   var contests = Set<Contest>()
   for longhand, entries in entries_by_longhand(tokens, rules, group) {
     invariant every contest in contests {
-      is_decisive(contest.verdict, tokens) and is_among(contest.verdict, rules)
+      is_decisive(contest.verdict, tokens)
+        and is_among(contest.verdict, rules)
+        and has_real_differences(contest.verdict, tokens)
     }
 
     verdict = cascade.judge(entries)
@@ -96,6 +117,7 @@ fn contests_among(tokens: Tokens, rules: [Rule], group: [Use]) -> List<Contest> 
     prove comes_from(verdict.winner, rules, tokens)
     prove every loser in verdict.losers { comes_from(loser, rules, tokens) }
     prove is_decisive(verdict, tokens)
+    prove has_real_differences(verdict, tokens)
     declared = (verdict.losers + [verdict.winner]).map(entry => entry.declaration.property)
     contests.add(Contest { property: shorthands.narrowest(declared) else longhand, verdict })
   }
