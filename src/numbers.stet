@@ -1,10 +1,14 @@
 // Gives equal numbers one spelling. It works on their digits, so that nothing is rounded.
 
+import ./tokens
+
 const exponent_marks = ascii_set("eE")
 
 // Takes a CSS number without its unit. Returns `0`, or else the digits with no zero at either end
 // and their power of ten, so `-2.50` is `-25e-1`.
 pub fn canonical(written: Str) -> Text {
+  require tokens.is_number(written)
+
   (mantissa, exponent) = if written.find_in(exponent_marks) is some(at) {
     (written[..at], written[at + 1..])
   } else {
@@ -26,6 +30,8 @@ fn unsigned(number: Str) -> Str { number.strip_prefix("-") else number.trim_pref
 
 // Adds to an integer of any length, in linear time.
 fn sum(integer: Str, amount: Int) -> Text {
+  require unsigned(integer).bytes.all(byte => byte.is_digit())
+
   if integer.to_int() is some(small) { return "{i128(small) + amount}" }
 
   // It's too large for the amount to change its sign, or to add more than one digit.

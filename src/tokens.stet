@@ -300,6 +300,9 @@ fn number_end(css: [u8], start: Size) -> Size? {
   if has_exponent { css.skip(exponent, digits) } else { at }
 }
 
+// Whether all of `text` is one number, with no unit.
+pub fn is_number(text: Str) -> Bool { number_end(text, 0) == text.size }
+
 fn unit_end(css: Str, at: Size) -> Size {
   if css.get(at) == '%' { return at + 1 }
   if names.starts_name(css, at) { names.name_end(css, at) } else { at }

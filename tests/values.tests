@@ -62,6 +62,12 @@ test "importance still counts, and shorthands aren't taken apart" {
   expect outcomes(against("margin:0", "margin:0px 0px")) == [".b 0px 0px beats .a by order"]
 }
 
+test "a number that's malformed is compared as the tokens that it makes" {
+  value = each("9e--", "1e0-", "1e", "1e+", "1.e1", "+-1", "1.2.3", "1e1e1", "1e1.5", "-.e1")
+  expect against("top:{value}", "top:{value}").conflicts == []
+  expect against("top:{value}", "top:1").conflicts.size == 1
+}
+
 test "selectors and conditions keep their own spellings" {
   css = each(
     `#abc .a{top:1px}#aabbcc .b{top:2px}`,
