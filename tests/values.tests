@@ -81,3 +81,45 @@ test "selectors and conditions keep their own spellings" {
   expect merged(css).conflicts == []
   expect merged(css).gains.size == 2
 }
+
+test "spellings that a browser tells apart conflict" {
+  (property, first, second) = each(
+    ("--gap", "0", "0px"),
+    ("top", "var(--g,0)", "var(--g,0px)"),
+    ("flex", "0", "0px"),
+    ("flex", "1 0", "1 0px"),
+    ("top", "calc(0 + 1px)", "calc(0px + 1px)"),
+    ("top", "max(0,1vw)", "max(0px,1vw)"),
+    ("opacity", "0", "0px"),
+    ("transform", "rotate(0)", "rotate(0px)"),
+    ("unheard-of", "0", "0px"),
+    ("z-index", "1", "1.0"),
+    ("order", "10", "1e1"),
+    ("--n", "1", "1.0"),
+    ("grid-template-columns", "repeat(2,1fr)", "repeat(2.0,1fr)"),
+    ("background", "element(#abc)", "element(#ABC)"),
+  )
+
+  expect outcomes(against("{property}:{first}", "{property}:{second}"))
+    == [".b {second} beats .a by order"]
+}
+
+test "spellings that a browser reads alike don't conflict" {
+  (first, second) = each(
+    ("margin:0;border:0;flex-basis:0", "margin:0px;border:0px;flex-basis:0px"),
+    ("box-shadow:0 0 1px red", "box-shadow:0px 0em 1px red"),
+    ("flex:1 1 0", "flex:1 1 0px"),
+    ("transform:translate(0,1px)", "transform:translate(0px,1px)"),
+    ("opacity:1", "opacity:1.0"),
+    ("z-index:1", "z-index:+01"),
+    ("--g:.5px #333", "--g:0.50px #333333"),
+    ("top:calc(0px + 1px)", "top:calc(0em + 1.0px)"),
+  )
+
+  expect against(first, second).conflicts == []
+}
+
+test "zero lengths are the same as each other, even where a plain zero isn't one" {
+  expect outcomes(merged(`.a{--g:0}.b{--g:0em}.c{--g:0px}`, "a b c"))
+    == [".c 0px beats .a by order"]
+}
