@@ -1,7 +1,7 @@
 # Notes
 
 ## Open questions about the spec
-- **Are two spellings the same even where a browser tells them apart?** Taken as yes, since the ticket makes no exception for any property or function. So nothing is reported for `flex: 0` against `flex: 0px`, `calc(0 + 1px)` against `calc(0px + 1px)`, `--gap: 0` against `--gap: 0px`, or `z-index: 1` against `z-index: 1.0`.
+None.
 
 ## Rules that must always hold
 1. Only whole class names in selectors change, and only as my table says.
@@ -14,7 +14,8 @@
 8. A declaration that's reported as unparsed never wins, loses or hides a conflict.
 9. If a member's form of a winner's selector gets a property that it didn't set before, a gain or an exclusion tells me.
 10. I'm never told that a member gains a declaration if its form already set all that it wins.
-11. I'm not told of a conflict that's only over how a number, a zero length or a hex color is spelled.
+11. I'm not told of a conflict that's only over how a number, a zero length or a hex color is spelled, where a browser is known to read both spellings alike.
+12. Evening out spellings never hides a conflict between values that a browser tells apart, within README.md's limit.
 
 ## Other rules
 Renaming:
@@ -43,10 +44,12 @@ Conflicts:
 - A conflict between shorthands is reported once, however many longhands it's over. Losers that share a declaration are in the order of their selectors.
 - Values are compared by their tokens, ignoring the case of units, functions and hex colors. `red`, `RED` and `#f00` count as different, and so do `1in` and `96px`.
 - These are the same anywhere in a value, even a custom property's, but not inside a string or a URL:
-  - Equal numbers with the same unit, such as `.9`, `+0.9` and `0.90`, or `100` and `1e2`. Nothing is rounded, however long the number or its exponent is, and `-0` is `0`.
-  - A plain zero, and a zero in any unit of length, including those of fonts, viewports and containers. Other zeros keep their units, such as `0%`, `0s`, `0deg` and `0fr`.
+  - Equal numbers with the same unit, such as `.9`, `+0.9` and `0.90`, or `100` and `1e2`. Nothing is rounded, however long the number or its exponent is, and `-0` is `0`. The one exception is `1.0` against `1`, below.
+  - Zeros in any units of length, including those of fonts, viewports and containers. Other zeros keep their units, such as `0%`, `0s`, `0deg` and `0fr`.
   - A short hex color and its long form, and either of them with an alpha of `f` or `ff`.
-- The id in `element(#add)` is a selector, so it isn't `element(#aadddd)`. But if it looks like a hex color, its case is ignored.
+- A plain zero is a zero length only where CSS is known to read it as one. README.md lists those places. Where CSS takes a number too, as in `line-height`, it reads a number.
+- A plain number with a point or an exponent isn't the integer that it equals where CSS is known to want an integer, or at any depth in a custom property or a `var()` fallback. There `1.0` is still `1e0`, and `1` is `+01`. A math function wants no integer, so `z-index: calc(1.0)` is `z-index: calc(1)`.
+- The id in `element(#add)` is a selector, so it isn't `element(#aadddd)` or `element(#ADD)`.
 - An old selector whose property, value and importance are the winner's isn't a loser, and a conflict with no loser isn't reported. Reports quote values as they were written.
 - `red` is set differently from `red !important`.
 - `all` and the shorthands in src/shorthands.stet compete with the properties that they set. Their values aren't taken apart, so `margin: 0` is reported against `margin-top: 0`.

@@ -28,11 +28,13 @@ pub spec fn has_real_differences(verdict: Verdict, tokens: Tokens) -> Bool {
   opaque
 
   winner = verdict.winner.declaration
+  property = shorthands.standard_name(winner.property)
   every loser in verdict.losers {
     other = loser.declaration
     other.property != winner.property
       or other.is_important != winner.is_important
-      or values.canonical(tokens, other.value) != values.canonical(tokens, winner.value)
+      or values.canonical(tokens, property, other.value)
+        != values.canonical(tokens, property, winner.value)
   }
 }
 

@@ -22,6 +22,9 @@ pub fn canonical(written: Str) -> Text {
   "{sign(mantissa)}{significant}e{sum(exponent, whole.size - digits.size)}"
 }
 
+// To CSS, a number with a point or an exponent isn't an integer, even if it's whole.
+pub fn is_integer(written: Str) -> Bool { unsigned(written).bytes.all(byte => byte.is_digit()) }
+
 fn sign(number: Str) -> Str {
   if number.starts_with("-") { "-" } else { "" }
 }
@@ -30,7 +33,7 @@ fn unsigned(number: Str) -> Str { number.strip_prefix("-") else number.trim_pref
 
 // Adds to an integer of any length, in linear time.
 fn sum(integer: Str, amount: Int) -> Text {
-  require unsigned(integer).bytes.all(byte => byte.is_digit())
+  require is_integer(integer)
 
   if integer.to_int() is some(small) { return "{i128(small) + amount}" }
 

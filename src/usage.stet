@@ -72,7 +72,7 @@ pub spec fn is_parsed(entry: Entry, rules: [Rule]) -> Bool {
 pub spec fn comes_from(entry: Entry, rules: [Rule], tokens: Tokens) -> Bool {
   is_parsed(entry, rules)
     and entry.property == shorthands.standard_name(entry.declaration.property)
-    and entry.value == values.canonical(tokens, entry.declaration.value)
+    and entry.value == values.canonical(tokens, entry.property, entry.declaration.value)
 }
 
 pub fn entries_by_longhand(tokens: Tokens, rules: [Rule], group: [Use]) -> Map<Text, List<Entry>> {
@@ -99,13 +99,14 @@ fn entries_of(tokens: Tokens, rules: [Rule], group: [Use]) -> List<Entry> {
   var entries = List<Entry>()
   for use in group {
     for declaration in rules[use.rule].declarations {
+      property = shorthands.standard_name(declaration.property)
       entries.push(Entry {
         origin: use.origin,
         rule: use.rule,
         selector: use.selector,
         declaration,
-        property: shorthands.standard_name(declaration.property),
-        value: values.canonical(tokens, declaration.value),
+        property,
+        value: values.canonical(tokens, property, declaration.value),
       })
     }
   }

@@ -3,6 +3,7 @@
 
 import ./names
 import ./numbers
+import ./places { Place }
 import ./spelling
 import ./tokens { Run, Tokens }
 
@@ -20,24 +21,31 @@ const length_units = Set.of(
     .map(unit => "{unit}")
 )
 
-pub fn canonical(tokens: Tokens, run: Run) -> Text {
-  List.filled_by(run.end - run.start, index => word(tokens, run.start + index, run)).join(" ")
+// `property` is a standard name.
+pub fn canonical(tokens: Tokens, property: Str, run: Run) -> Text {
+  found = places.in_value(tokens, property, run)
+  List.filled_by(found.size, index => word(tokens, run.start + index, run, found[index])).join(" ")
 }
 
-fn word(tokens: Tokens, at: Size, run: Run) -> Text {
+fn word(tokens: Tokens, at: Size, run: Run, place: Place) -> Text {
   match tokens.items[at].kind {
-    :number => quantity(tokens, at)
-    :hash if not is_id(tokens, at) =>
-      long_color(tokens.meaning(at)) else spelling.word(tokens, at, run.end)
+    :number => quantity(tokens, at, place)
+    :hash if is_id(tokens, at) => "#{names.escape(tokens.meaning(at))}"
+    :hash => long_color(tokens.meaning(at)) else spelling.word(tokens, at, run.end)
     else => spelling.word(tokens, at, run.end)
   }
 }
 
-fn quantity(tokens: Tokens, at: Size) -> Text {
+fn quantity(tokens: Tokens, at: Size, place: Place) -> Text {
   (amount, unit) = tokens.number_and_unit(at)
   number = numbers.canonical(amount)
-  is_zero_length = number == "0" and length_units.has(names.unescape(unit).lower_ascii())
-  if is_zero_length { number } else { number + spelling.unit(unit) }
+  if number == "0" and is_length(unit, place) { return "0px" }
+  if unit == "" and place == :integer and not numbers.is_integer(amount) { return "{number}.0" }
+  number + spelling.unit(unit)
+}
+
+fn is_length(unit: Str, place: Place) -> Bool {
+  if unit == "" { place == :length } else { length_units.has(names.unescape(unit).lower_ascii()) }
 }
 
 // The argument of `element()` is a selector, even if it looks like a color.

@@ -1,6 +1,7 @@
+// `margin` takes lengths. tests/reading_model.tests tries other places.
 fn spelled(value: Str) -> Text {
   tokens = Tokens(value)
-  canonical(tokens, Run { start: 0, end: tokens.items.size })
+  canonical(tokens, "margin", Run { start: 0, end: tokens.items.size })
 }
 
 fn are_alike(first: Str, second: Str) -> Bool { spelled(first) == spelled(second) }
@@ -78,7 +79,7 @@ test "only a hex color is lengthened" {
     (`#\61 bc`, "#aabbcc", true),
     ("linear-gradient(#abc, #0008)", "linear-gradient(#aabbcc, #00000088)", true),
     ("element(#a) #abc", "element(#a) #aabbcc", true),
-    ("element(#Add)", "element(#add)", true),
+    ("element(#Add)", "element(#add)", false),
     ("element(#add)", "element(#aadddd)", false),
     ("-MOZ-Element( #add )", "-MOZ-Element( #addf )", false),
     ("#xyz", "#xxyyzz", false),

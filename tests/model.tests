@@ -34,7 +34,8 @@ table Value  | short: Str      | long: Str {
   percent    | "0% .5em #0008" | "0.0% 0.50em #00000088"
 }
 
-type Property = color | fill
+// Both take lengths.
+type Property = background | mask
 data Declaration { property: Property, value: Value, is_long: Bool, is_important: Bool }
 data Selector { class: Class, shape: Shape, is_escaped: Bool }
 type Selectors = List<Selector> where 1 <= it.size <= 3
