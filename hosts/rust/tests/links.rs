@@ -1,0 +1,96 @@
+//! Runs the built command with an output that's a symbolic link.
+
+use std::collections::BTreeMap;
+use std::fs;
+use std::os::unix::fs::symlink;
+use std::path::{Path, PathBuf};
+use std::process::Command;
+
+const MERGED: &str = ".btn,.btn{top:0}";
+
+#[derive(Clone, Debug, PartialEq)]
+enum Entry {
+    Folder,
+    File(String),
+    Link(PathBuf),
+}
+
+/// All that's in a folder, at any depth, by its path from there.
+type Tree = BTreeMap<PathBuf, Entry>;
+
+fn tree<const N: usize>(entries: [(&str, Entry); N]) -> Tree {
+    entries.map(|(path, entry)| (path.into(), entry)).into()
+}
+
+fn read_tree(top: &Path, folder: &Path, found: &mut Tree) {
+    for item in fs::read_dir(folder).unwrap() {
+        let path = item.unwrap().path();
+        let entry = if path.is_symlink() {
+            Entry::Link(fs::read_link(&path).unwrap())
+        } else if path.is_dir() {
+            read_tree(top, &path, found);
+            Entry::Folder
+        } else {
+            Entry::File(fs::read_to_string(&path).unwrap())
+        };
+        found.insert(path.strip_prefix(top).unwrap().into(), entry);
+    }
+}
+
+/// The folder that a test's tree is made in.
+fn site(test: &str) -> PathBuf {
+    Path::new(env!("CARGO_TARGET_TMPDIR"))
+        .join(test)
+        .join("site")
+}
+
+/// Makes `before`, merges into its out/link.css, and returns the exit code and what's there then.
+fn run(test: &str, before: &Tree) -> (i32, Tree) {
+    let site = site(test);
+    let folder = site.parent().unwrap();
+    let _ = fs::remove_dir_all(folder);
+    fs::create_dir_all(site.join("out")).unwrap();
+    fs::write(folder.join("table.txt"), "a btn\nb btn").unwrap();
+    fs::write(folder.join("in.css"), ".a,.b{top:0}").unwrap();
+    for (path, entry) in before {
+        match entry {
+            Entry::Folder => fs::create_dir_all(site.join(path)).unwrap(),
+            Entry::File(text) => fs::write(site.join(path), text).unwrap(),
+            Entry::Link(target) => symlink(target, site.join(path)).unwrap(),
+        }
+    }
+
+    let output = Command::new(env!("CARGO_BIN_EXE_merge-classes"))
+        .args(["../table.txt", "../in.css", "out/link.css"])
+        .current_dir(&site)
+        .output()
+        .unwrap();
+
+    let mut after = Tree::new();
+    read_tree(&site, &site, &mut after);
+    fs::remove_dir_all(folder).unwrap();
+    (output.status.code().unwrap(), after)
+}
+
+#[test]
+fn a_link_to_a_missing_file_is_kept_and_the_file_is_created() {
+    let before = tree([
+        ("out", Entry::Folder),
+        ("out/link.css", Entry::Link("../public/site.css".into())),
+        ("public", Entry::Folder),
+    ]);
+    let mut expected = before.clone();
+    expected.insert("public/site.css".into(), Entry::File(MERGED.into()));
+    assert_eq!(run("dangling", &before), (0, expected));
+}
+
+#[test]
+fn a_link_that_leads_nowhere_is_a_failure_and_changes_nothing() {
+    for target in ["../public/site.css", "link.css"] {
+        let before = tree([
+            ("out", Entry::Folder),
+            ("out/link.css", Entry::Link(target.into())),
+        ]);
+        assert_eq!(run("nowhere", &before), (2, before));
+    }
+}
