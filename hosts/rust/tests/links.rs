@@ -94,3 +94,62 @@ fn a_link_that_leads_nowhere_is_a_failure_and_changes_nothing() {
         assert_eq!(run("nowhere", &before), (2, before));
     }
 }
+
+/// Returns links that lead from out/link.css to `end`. Each is in another folder than the last.
+fn chain(length: usize, end: &str, start_of_target: &Path) -> Tree {
+    let mut links = Tree::new();
+    let mut path = "out/link.css".to_string();
+    for step in 1..=length {
+        let next = match step {
+            _ if step == length => end.to_string(),
+            _ if step % 2 == 1 => format!("public/{step}.css"),
+            _ => format!("out/{step}.css"),
+        };
+        links.insert(path.into(), Entry::Link(start_of_target.join(&next)));
+        path = next;
+    }
+    links
+}
+
+#[test]
+fn whatever_links_lead_to_only_the_file_at_their_end_changes() {
+    // Where a chain may end, and the file that's then written, if one can be.
+    let ends = [
+        ("public/old.css", Some("public/old.css")),
+        ("public/new.css", Some("public/new.css")),
+        ("shortcut/new.css", Some("public/deep/new.css")),
+        ("shortcut/../new.css", Some("public/new.css")),
+        ("shortcut/up.css", Some("public/new.css")),
+        ("public", None),
+        ("public/new.css/", None),
+        ("public/old.css/new.css", None),
+        ("missing/new.css", None),
+        ("missing/../new.css", None),
+        ("broken/new.css", None),
+        ("broken/", None),
+        ("out/link.css", None),
+    ];
+
+    for (end, written) in ends {
+        for length in [1, 2, 3, 20] {
+            for start_of_target in ["..".into(), site("chains")] {
+                let mut before = tree([
+                    ("broken", Entry::Link("missing".into())),
+                    ("out", Entry::Folder),
+                    ("public", Entry::Folder),
+                    ("public/deep", Entry::Folder),
+                    ("public/deep/up.css", Entry::Link("../new.css".into())),
+                    ("public/old.css", Entry::File("old".into())),
+                    ("shortcut", Entry::Link("public/deep".into())),
+                ]);
+                before.extend(chain(length, end, &start_of_target));
+
+                let mut expected = before.clone();
+                expected.extend(written.map(|path| (path.into(), Entry::File(MERGED.into()))));
+                let code = if written.is_some() { 0 } else { 2 };
+                let outcome = run("chains", &before);
+                assert_eq!(outcome, (code, expected), "{length} links to {end}");
+            }
+        }
+    }
+}
