@@ -16,6 +16,7 @@ None.
 10. I'm never told that a member gains a declaration if its form already set all that it wins.
 11. I'm not told of a conflict that's only over how a number, a zero length or a hex color is spelled, where a browser is known to read both spellings alike.
 12. Evening out spellings never hides a conflict between values that a browser tells apart, within README.md's limit.
+13. The tool never replaces a symbolic link with a plain file.
 
 ## Other rules
 Renaming:
@@ -77,6 +78,7 @@ Exclusions:
 
 The build tool:
 - It prints a line for each gain, and then for each exclusion, after its other lines. A line break in what a gain quotes is printed as a space.
+- It creates no folders. If its output is a link into a missing folder, or a loop of links, it exits with 2 and changes nothing.
 
 What can't be parsed:
 - One invalid selector leaves its whole rule untouched, with the rules inside it, even if it's in a forgiving list such as `:is(…)`. So does a dot in the argument of an unknown pseudo-class.

@@ -58,8 +58,14 @@ fn print(lines: &[String]) -> io::Result<()> {
 
 /// Replaces a file only once all of its new text is on the disk, since it may be the only copy.
 fn save(path: &Path, text: &str) -> io::Result<()> {
-    let existing = fs::metadata(path).ok();
+    let existing = match fs::metadata(path) {
+        Ok(metadata) => Some(metadata),
+        Err(error) if error.kind() == io::ErrorKind::NotFound => None,
+        // That includes a loop of links, so following them below comes to an end.
+        Err(error) => return Err(error),
+    };
     let target = match &existing {
+        None if path.is_symlink() => return save(&path.with_file_name(fs::read_link(path)?), text),
         None => path.to_path_buf(),
         Some(metadata) if metadata.is_file() => fs::canonicalize(path)?,
         // A device or a pipe, such as /dev/null, mustn't be replaced.
