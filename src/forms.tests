@@ -10,6 +10,10 @@ fn profiles(preludes: [Str]) -> List<Profile> {
   rows = ["a", "b", "c"].map(old_name => Rename { old_name, new_name: "btn" })
     + ["t", "u"].map(old_name => Rename { old_name, new_name: "bar" })
 
+  profiles_in(css, rows)
+}
+
+fn profiles_in(css: Str, rows: [Rename]) -> List<Profile> {
   (tokens, renames) = (Tokens(css), Table(rows))
   sheet = stylesheet.parse(tokens)
   families = Families(rows, tokens, sheet.classes)
@@ -74,4 +78,33 @@ test families_with_forms {
   ".a.t => :not(&) => i"              => ""
   ".a => @scope (p) => .t => :not(&)" => "btn"
   "@scope (.t) to (.a) => .b"         => "bar"
+}
+
+// Terms are numbered in turn and never freed, so the highest Id says how many had to be made. `%`
+// stands for `count` classes, which are merged in families of `size`.
+fn terms_made(pattern: Str, separator: Str, size: Size, count: Size) -> Int {
+  rows = List.filled_by(count, at => Rename { old_name: "c{at}", new_name: "n{at / size}" })
+  css = pattern.replace("%", rows.map(row => ".{row.old_name}").join(separator))
+  forms = profiles_in(css, rows).flat_map(profile => profile.forms + profile.covers)
+  ids = forms.flat_map(((_, form)) => [form.selector, form.context.scope])
+  ids.max() else panic("it names a member")
+}
+
+// If each member made terms for all the others, four times the names would make 16 times as many.
+test "each member of a long list or compound adds only a few terms, wherever that is" {
+  pattern = each(
+    `%{&:hover{top:0}}`,
+    `p{%{@media x{i{top:0}}}}`,
+    `:is(%){top:0}`,
+    `:where(%) i{top:0}`,
+    `:has(:nth-child(2 of %)){top:0}`,
+    `:not(%){top:0}`,
+    `@scope (%){top:0}`,
+    `@scope (p) to (%){i{top:0}}`,
+  )
+
+  (separator, size) = (each(",", ":hover,", ""), each(2, 5))
+  (few, many) =
+    (terms_made(pattern, separator, size, 30), terms_made(pattern, separator, size, 120))
+  expect many < 8 * few
 }
