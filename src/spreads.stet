@@ -42,11 +42,11 @@ pub fn find(
 
   if families.mentions.is_empty() { return [] }
 
-  chosen = worth_judging(usage, families, edit profiler)
   var profiles = Profiles()
+  chosen = worth_judging(usage, families, edit profiler, edit profiles)
   for subject, list in chosen {
     for listed in list {
-      profiles[listed.run.start] = profiler.profile(subject, listed.run)
+      _ = profiles.get_or_insert_by(listed.run.start, () => profiler.profile(subject, listed.run))
     }
   }
 
@@ -61,7 +61,13 @@ pub fn find(
 
 // Returns each rule's selectors that become one which could spread something. That leaves out those
 // that every rule writes for all members, as in `.a, .b`, so their blocks aren't gone through.
-fn worth_judging(usage: Usage, families: Families, edit profiler: Profiler) -> List<List<Listed>> {
+// `kept` gets the profiles of those that leave a member out, which will be needed again.
+fn worth_judging(
+  usage: Usage,
+  families: Families,
+  edit profiler: Profiler,
+  edit kept: Profiles,
+) -> List<List<Listed>> {
   subjects = Set.of(usage.rules.filter_map(rule => {
     if rule.declarations.is_empty() { none } else { rule.subject }
   }))
@@ -76,7 +82,10 @@ fn worth_judging(usage: Usage, families: Families, edit profiler: Profiler) -> L
         families.members(family).any(member => not covered.has((member, form)))
       })
 
-      if leaves_one_out { uneven.add((usage.contexts[subject].1.scope, after)) }
+      if leaves_one_out {
+        uneven.add((usage.contexts[subject].1.scope, after))
+        for at, profile in take profiles { kept[alike[at].run.start] = profile }
+      }
     }
   }
 

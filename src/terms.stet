@@ -42,14 +42,29 @@ pub fn Terms.id(edit self, term: Term) -> Id {
 // A bag has items in no order, which may repeat. It's a tree that splits by bit 0 at its root, by
 // bit 1 below that, and so on. So its items decide its shape, and adding one rebuilds just one
 // path.
-pub fn Terms.bag_with(edit self, bag: Id, items: [Id]) -> Id {
-  var built = bag
-  for item in items {
-    one = @id(:copies(item, 1))
-    built = @sum(built, one)
+pub fn Terms.bag_with(edit self, bag: Id, take items: List<Id>) -> Id {
+  added = @bag_of(edit items)
+  @sum(bag, added)
+}
+
+// Builds the tree from its leaves. Terms are never freed, so adding the items one at a time would
+// leave a path behind for each.
+fn Terms.bag_of(edit self, edit items: [Id], bit: Size = 0) -> Id {
+  require bit <= id_bits
+  decreases id_bits - bit
+
+  first = items.first() else return nothing
+  if items.all(item => item == first) { return @id(:copies(first, items.size)) }
+
+  var middle = 0
+  for at in 0..items.size {
+    items.swap(at, middle)
+    if not has_bit(items[middle], bit) { middle += 1 }
   }
 
-  built
+  zeros = @bag_of(edit items[..middle], bit + 1)
+  ones = @bag_of(edit items[middle..], bit + 1)
+  @id(:split(zeros, ones, items.size))
 }
 
 // Returns the bag that has each of `items` once.
