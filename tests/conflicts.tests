@@ -237,3 +237,30 @@ test "a scope's limit is relative to its root, and not to the rule around it" {
   css = `.p{ @scope (.a) to (.x){ i{color:red} } } @scope (.p .b) to (.x){ i{color:blue} }`
   expect report(css) == ["@scope (.p .btn) to (.x) / i color: i blue beats i red by order"]
 }
+
+// Each gain's value, and the members that gain it.
+fn gained(css: Str) -> List<Text> {
+  rows = ["a", "b"].map(old_name => Rename { old_name, new_name: "btn" })
+  merge(css, rows).gains.map(gain => "{gain.winner.value} for {gain.members.join(" ")}")
+}
+
+test "a rule that's nested in `:scope` is identical to its flat form" {
+  css = `@scope(.a){:scope{.dark &{color:red}}}@scope(.b){.dark :scope{color:blue}}`
+  expect report(css)
+    == ["@scope(.btn) / .dark :scope color: .dark :scope blue beats .dark & red by order"]
+  expect gained(css) == []
+
+  same = css.replace("blue", "red")
+  expect report(same) == [] and gained(same) == []
+}
+
+test "`:scope` isn't under the scope's root, though a selector without it is" {
+  css = `@scope(.a){:scope{color:red}}@scope(.b){& :scope{color:blue}}`
+  expect report(css) == []
+  expect gained(css) == ["red for b", "blue for a"]
+  expect gained(css.replace("blue", "red")) == ["red for b", "red for a"]
+
+  without = css.replace(":scope", "i")
+  expect report(without) == ["@scope(.btn) / & i color: & i blue beats i red by order"]
+  expect gained(without) == []
+}
