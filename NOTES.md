@@ -38,6 +38,7 @@ Conflicts:
 - `&` is `:is(…)` of the selectors around it, and `:is(…)` of one selector is that selector. So a rule that's nested in one selector is identical to its flat form, and `:is(.btn, .btn)` to `.btn`. Two in one compound, as in `&&`, aren't written out if each has over 64 simple selectors.
 - A rule that's nested in a list isn't identical to its flat forms. `.btn, .link { &:hover {} }` is `:is(.btn, .link):hover`, so it isn't compared with `.btn:hover`.
 - As in CSS, `&` never stands for a pseudo-element, so `.a::before { &:hover {} }` isn't compared with `.a::before:hover`.
+- Directly in a scope, a selector is under the root unless it has `&` or `:scope` at any depth, and doesn't begin with a combinator. The same goes for the scope's limit, and for the root of a scope that's directly in it. `:scope` isn't `&`, since it's more specific.
 - Conditions are compared by their tokens, in any order of nesting. `(min-width: 1px)` isn't `(width >= 1px)`, and `(min-width: 0)` isn't `(min-width: 0px)`. The case of names and strings matters only in `@container` and `@document`, and in names such as `--Wide`.
 - A cascade layer is an enclosing condition, so rules in different layers aren't compared.
 - A class that already had the new name competes like any other.

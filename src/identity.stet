@@ -16,7 +16,7 @@ pub data Identity { context: Context, selectors: List<Id> }
 
 // A selector list, as `&` or a pseudo-class's argument stands for it. If its selectors are all the
 // same, `:is(…)` of them is just that one, which lets `.a { &:hover {} }` meet `.a:hover {}`.
-data Choice { selectors: Id = nothing, only: Id? = none }
+data Choice { selectors: Id = nothing, only: Id? = none, is_scope_root: Bool = false }
 
 // A selector list in a pseudo-class's parentheses.
 data Argument { choice: Choice = Choice {}, mentions_parent: Bool = false }
@@ -113,7 +113,7 @@ fn Resolver.boundary(edit self, list: Selectors?, parent: Choice?) -> Id? {
 // Inside a scope, `&` is its root, and not the rule around it.
 fn Resolver.scope_root(edit self) -> Choice {
   root = @compound([:parent], [], none)
-  Choice { selectors: @terms.set_of([root]), only: root }
+  Choice { selectors: @terms.set_of([root]), only: root, is_scope_root: true }
 }
 
 // `ids` are those of the selectors in `list`. Neither `&` nor `:is(…)` matches a pseudo-element, so
@@ -135,14 +135,14 @@ fn Resolver.resolve(edit self, parsed: Selectors, parent: Choice?) -> List<Id> {
       @selector(selector, if selector.is_relative { nothing } else { none }, arguments, parent)
     })
 
-    has_parent = list.any(selector => mentions_parent(selector, arguments))
+    has_parent = list.any(selector => mentions_parent(selector, arguments, parent))
     arguments[at] = Argument { choice: @choice(list, ids), mentions_parent: has_parent }
   }
 
   parsed.lists[0].map(selector => {
     implies_parent = selector.is_relative
       and (selector.compounds[0].combinator != :descendant
-        or not mentions_parent(selector, arguments))
+        or not mentions_parent(selector, arguments, parent))
     start = if implies_parent { @compound([:parent], [], parent) } else { none }
     @selector(selector, start, arguments, parent)
   })
@@ -217,8 +217,12 @@ fn Resolver.class(self, name: Str) -> terms.Term {
   }
 }
 
-fn mentions_parent(selector: Selector, arguments: [Argument]) -> Bool {
-  selector.compounds.any(compound => compound.simples.any(simple => {
-    simple is :parent or (simple is :with_list(_, list) and arguments[list].mentions_parent)
+// If the parent is a scope's root, `:scope` names it too, though it's more specific than `&`.
+fn mentions_parent(selector: Selector, arguments: [Argument], parent: Choice?) -> Bool {
+  selector.compounds.any(compound => compound.simples.any(simple => match simple {
+    :parent => true
+    :with_list(_, list) => arguments[list].mentions_parent
+    :other(text) => text == ":scope" and parent?.is_scope_root == true
+    :class(_) => false
   }))
 }
