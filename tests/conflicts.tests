@@ -264,3 +264,19 @@ test "`:scope` isn't under the scope's root, though a selector without it is" {
   expect report(without) == ["@scope(.btn) / & i color: & i blue beats i red by order"]
   expect gained(without) == []
 }
+
+test "a child in `:has()` isn't a sibling, whatever else is asked of it" {
+  css = each(
+    `.x:has(> :is(* + .a)){top:0}.x:has(+ :is(* > .b)){top:1px}`,
+    `* + .a{.x:has(> &){top:0}}* > .b{.x:has(+ &){top:1px}}`,
+  )
+
+  expect report(css) == []
+  expect gained(css) == ["0 for b", "1px for a"]
+}
+
+test "`:has()` selectors that ask the same still conflict" {
+  css = `.x:has(> :is(* + .a)){top:0}.x:has(> :is(* + .b)){top:1px}`
+  expect report(css).size == 1
+  expect gained(css) == []
+}
