@@ -17,6 +17,7 @@ None.
 11. I'm not told of a conflict that's only over how a number, a zero length or a hex color is spelled, where a browser is known to read both spellings alike.
 12. Evening out spellings never hides a conflict between values that a browser tells apart, within README.md's limit.
 13. The tool never replaces a symbolic link with a plain file.
+14. Selectors that match different elements never count as identical.
 
 ## Other rules
 Renaming:

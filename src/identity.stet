@@ -116,6 +116,12 @@ fn Resolver.scope_root(edit self) -> Choice {
   Choice { selectors: @terms.set_of([root]), only: root, is_scope_root: true }
 }
 
+// What's on the left of a relative selector in `:has()`. It's one element, so it can't be `*`.
+fn Resolver.anchor(edit self) -> Id {
+  anchor = @terms.id(:anchor)
+  @terms.bag_with(nothing, [anchor])
+}
+
 // `ids` are those of the selectors in `list`. Neither `&` nor `:is(…)` matches a pseudo-element, so
 // one can't be written out in their place.
 fn Resolver.choice(edit self, list: [Selector], ids: [Id]) -> Choice {
@@ -132,7 +138,8 @@ fn Resolver.resolve(edit self, parsed: Selectors, parent: Choice?) -> List<Id> {
   for at in reverse 1..parsed.lists.size {
     list = parsed.lists[at]
     ids = list.map(selector => {
-      @selector(selector, if selector.is_relative { nothing } else { none }, arguments, parent)
+      start = if selector.is_relative { @anchor() } else { none }
+      @selector(selector, start, arguments, parent)
     })
 
     has_parent = list.any(selector => mentions_parent(selector, arguments, parent))

@@ -22,6 +22,7 @@ pub type Term =
   | class(Text)
   | member(family: Text)
   | word(Text)
+  | anchor  // The element that a `:has()` is asked of.
   | with_list(name: Text, selectors: Id)
   | relation(Combinator, left: Id)
   | layer(outer: Id, name: Text)
