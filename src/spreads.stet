@@ -112,7 +112,11 @@ fn spreads_among(
     winner = cascade.judge(entries).winner
     covered = Set.of(entries.flat_map(entry => profiles[entry.selector.start].covers))
     members = left_out(profiles[winner.selector.start], covered, families)
-    if not members.is_empty() { gainers.get_or_insert(winner, Set()).extend(members) }
+    if members.is_empty() { continue }
+
+    edit gaining = gainers.get_or_insert(winner, Set())
+    gaining.extend(members)
+    prove gaining.has(members[0])
   }
 
   gainers.map((winner, members) => Spread { winner, members: in_order(members) })
