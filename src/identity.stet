@@ -113,7 +113,7 @@ fn Resolver.boundary(edit self, list: Selectors?, parent: Choice?) -> Id? {
 // Inside a scope, `&` is its root, and not the rule around it.
 fn Resolver.scope_root(edit self) -> Choice {
   root = @compound([:parent], [], none)
-  Choice { selectors: @terms.set_of([root]), only: root, is_scope_root: true }
+  Choice { selectors: @terms.list_of([root]), only: root, is_scope_root: true }
 }
 
 // What's on the left of a relative selector in `:has()`. It's one element, so it can't be `*`.
@@ -129,7 +129,7 @@ fn Resolver.choice(edit self, list: [Selector], ids: [Id]) -> Choice {
   possible = ids.filter(id => id != impossible)
   is_element = list[first].compounds.last()?.combinator != :pseudo_element
   only = if is_element and possible.all(id => id == ids[first]) { ids[first] } else { none }
-  Choice { selectors: @terms.set_of(possible), only }
+  Choice { selectors: @terms.list_of(possible), only }
 }
 
 // Resolves a rule's selectors, from the innermost argument outward.

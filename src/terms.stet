@@ -8,6 +8,8 @@ pub type Id = Size
 // Any two Ids differ in one of their first this many bits.
 const id_bits = 57
 
+const ids_per_piece = 256
+
 // The empty bag. As a selector it's `*`, which asks nothing of an element.
 pub const nothing: Id = 0
 
@@ -19,6 +21,7 @@ pub type Term =
   | impossible
   | copies(item: Id, count: Size)           // A bag whose items are all the same.
   | split(zeros: Id, ones: Id, size: Size)  // Any other bag, divided by one bit of its items' Ids.
+  | list(List<Id>)                          // Its items are in order, with no repeats.
   | class(Text)
   | member(family: Text)
   | word(Text)
@@ -68,8 +71,15 @@ fn Terms.bag_of(edit self, edit items: [Id], bit: Size = 0) -> Id {
   @id(:split(zeros, ones, items.size))
 }
 
-// Returns the bag that has each of `items` once.
-pub fn Terms.set_of(edit self, items: [Id]) -> Id { @bag_with(nothing, Set.of(items).keys()) }
+// Returns one Id for the same items, in any order and however often they repeat. That's cheaper
+// than a bag, but nothing can be added to it. Lists that differ in a few items share their other
+// pieces.
+pub fn Terms.list_of(edit self, items: [Id]) -> Id {
+  var distinct = items.sorted()
+  distinct.dedup()
+  pieces = distinct.chunks_by(item => item / ids_per_piece).map(piece => @id(:list(piece)))
+  @id(:list(pieces))
+}
 
 // Returns `set` if it has `item`, and otherwise the bag that has that too.
 pub fn Terms.set_with(edit self, set: Id, item: Id) -> Id {

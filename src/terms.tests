@@ -21,5 +21,17 @@ test "a set is the bag that has each item once" (items: Items) {
   var terms = Terms(), set = nothing
   for item in items { set = terms.set_with(set, item) }
   expect set == bag_of(edit terms, Set.of(items).keys().sorted())
-  expect set == terms.set_of(items.map(item => Id(item)))
+}
+
+test "lists are equal just if they have the same items" (first: Items, second: Items) {
+  // The wider spacings put the items in several pieces.
+  spacing = each(1, 64, 300)
+  (ids, others) = (first.map(it => Id(it * spacing)), second.map(it => Id(it * spacing)))
+  var terms = Terms()
+  list = terms.list_of(ids)
+  expect (list == terms.list_of(others)) == (Set.of(ids) == Set.of(others))
+  for at, id in ids {
+    expect terms.list_of(ids[at..] + ids) == list
+    expect terms.list_of(ids.filter(other => other != id)) != list
+  }
 }
