@@ -1,7 +1,7 @@
 # Notes
 
 ## Open questions about the spec
-None.
+- **Does rule 14 overrule three older rules of identity?** Taken as no, since the ticket doesn't name them. Element names ignore case, though in SVG `foreignObject` isn't `foreignobject`. An unknown pseudo-class's argument is compared by its tokens, so `:x(#abc)` is `:x(#ABC)`. And `.a { @scope { … } }` is `@scope (.a) { … }`, though a browser may root it at the stylesheet's own element.
 
 ## Rules that must always hold
 1. Only whole class names in selectors change, and only as my table says.
