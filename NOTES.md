@@ -1,8 +1,5 @@
 # Notes
 
-## Open questions about the spec
-- **Does rule 14 overrule three older rules of identity?** Taken as no, since the ticket doesn't name them. Element names ignore case, though in SVG `foreignObject` isn't `foreignobject`. An unknown pseudo-class's argument is compared by its tokens, so `:x(#abc)` is `:x(#ABC)`. And `.a { @scope { … } }` is `@scope (.a) { … }`, though a browser may root it at the stylesheet's own element.
-
 ## Rules that must always hold
 1. Only whole class names in selectors change, and only as my table says.
 2. Every other byte of my stylesheet stays as it was.
@@ -17,7 +14,10 @@
 11. I'm not told of a conflict that's only over how a number, a zero length or a hex color is spelled, where a browser is known to read both spellings alike.
 12. Evening out spellings never hides a conflict between values that a browser tells apart, within README.md's limit.
 13. The tool never replaces a symbolic link with a plain file.
-14. Selectors that match different elements never count as identical.
+14. Selectors that match different elements never count as identical, with three exceptions:
+    - Element names ignore case, though in SVG `foreignObject` isn't `foreignobject`.
+    - An unknown pseudo-class's argument is compared by its tokens, so `:x(#abc)` is `:x(#ABC)`.
+    - `.a { @scope { … } }` is `@scope (.a) { … }`, though a browser may root it at the stylesheet's own element.
 
 ## Other rules
 Renaming:
@@ -51,7 +51,7 @@ Conflicts:
   - Zeros in any units of length, including those of fonts, viewports and containers. Other zeros keep their units, such as `0%`, `0s`, `0deg` and `0fr`.
   - A short hex color and its long form, and either of them with an alpha of `f` or `ff`.
 - A plain zero is a zero length only where CSS is known to read it as one. README.md lists those places. Where CSS takes a number too, as in `line-height`, it reads a number.
-- A plain number with a point or an exponent isn't the integer that it equals where CSS is known to want an integer, or at any depth in a custom property or a `var()` fallback. There `1.0` is still `1e0`, and `1` is `+01`. A math function wants no integer, so `z-index: calc(1.0)` is `z-index: calc(1)`.
+- A plain number with a point or an exponent isn't the integer that it equals where CSS is known to want an integer, or at any depth in a custom property or a `var()` fallback. There `1.0` is still `1e0`, and `1` is `+01`. In an unknown property, `1` and `1.0` are the same. A math function wants no integer, so `z-index: calc(1.0)` is `z-index: calc(1)`.
 - The id in `element(#add)` is a selector, so it isn't `element(#aadddd)` or `element(#ADD)`.
 - An old selector whose property, value and importance are the winner's isn't a loser, and a conflict with no loser isn't reported. Reports quote values as they were written.
 - `red` is set differently from `red !important`.
