@@ -1,10 +1,9 @@
+import /tests/helpers { rows_of }
 import ./stylesheet
 
-// `rows` is written as `a>x b>x`.
 fn families_in(css: Str, rows: Str) -> Families {
   tokens = Tokens(css)
-  renames = rows.words().map(row => Rename { old_name: row[..1], new_name: row[2..] })
-  Families(renames, tokens, stylesheet.parse(tokens).classes)
+  Families(rows_of(rows), tokens, stylesheet.parse(tokens).classes)
 }
 
 fn listed(css: Str, rows: Str) -> Text {

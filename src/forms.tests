@@ -1,16 +1,9 @@
+import /tests/helpers { nested, row, rows_of, two_families }
 import ./renames { Rename }
 
-// Returns the profile of the first selector of each rule that has a declaration. `.a => .b` stands
-// for `.a { .b { top: 0 } }`. The families are `a`, `b` and `c`, and `t` and `u`.
+// Returns the profile of the first selector of each rule that has a declaration.
 fn profiles(preludes: [Str]) -> List<Profile> {
-  css = preludes
-    .map(it => it.replace("=>", `{`) + `{ top: 0 }` + `}`.repeat(it.count("=>")))
-    .join("")
-
-  rows = ["a", "b", "c"].map(old_name => Rename { old_name, new_name: "btn" })
-    + ["t", "u"].map(old_name => Rename { old_name, new_name: "bar" })
-
-  profiles_in(css, rows)
+  profiles_in(preludes.map(it => nested(it)).join(""), rows_of(two_families))
 }
 
 fn profiles_in(css: Str, rows: [Rename]) -> List<Profile> {
@@ -83,8 +76,8 @@ test families_with_forms {
 // Terms are numbered in turn and never freed, so the highest Id says how many had to be made. `%`
 // stands for `count` classes, which are merged in families of `size`.
 fn terms_made(pattern: Str, separator: Str, size: Size, count: Size) -> Int {
-  rows = List.filled_by(count, at => Rename { old_name: "c{at}", new_name: "n{at / size}" })
-  css = pattern.replace("%", rows.map(row => ".{row.old_name}").join(separator))
+  rows = List.filled_by(count, at => row("c{at}", "n{at / size}"))
+  css = pattern.replace("%", rows.map(it => ".{it.old_name}").join(separator))
   forms = profiles_in(css, rows).flat_map(profile => profile.forms + profile.covers)
   ids = forms.flat_map(((_, form)) => [form.selector, form.context.scope])
   ids.max() else panic("it names a member")

@@ -1,16 +1,11 @@
-import ./renames { Rename }
+import /tests/helpers { nested, rows_of }
 import ./tokens { Tokens }
-
-// Turns `.a => .b` into `.a { .b { top: 0 } }`.
-fn nested(preludes: Str) -> Text {
-  preludes.replace("=>", `{`) + `{ top: 0 }` + `}`.repeat(preludes.count("=>"))
-}
 
 // Says what elements each rule is for, once `.b` is renamed to `.a`.
 fn targets(rules: [Text]) -> List<(Context, List<Id>)> {
   css = rules.map(rule => nested(rule)).join("")
   sheet = stylesheet.parse(Tokens(css))
-  identities = identify(sheet.rules, Table([Rename { old_name: "b", new_name: "a" }]))
+  identities = identify(sheet.rules, Table(rows_of("b>a")))
   var found = List<(Context, List<Id>)>()
   for at, rule in sheet.rules {
     if rule.subject is some(subject) and not rule.declarations.is_empty() {

@@ -1,9 +1,7 @@
-fn table_of(pairs: [(Str, Str)]) -> Table {
-  Table(pairs.map(((old_name, new_name)) => Rename { old_name, new_name }))
-}
+import /tests/helpers { row, rows_of }
 
 test "each class is renamed once, by its exact name" {
-  renames = table_of([("a", "b"), ("b", "a"), ("a", "b"), ("c", "c"), ("w-1.5", "2xl")])
+  renames = Table(rows_of("a>b b>a a>b c>c w-1.5>2xl"))
   expect renames.new_name("a") == "b" and renames.new_name("b") == "a"
   expect renames.new_name("w-1.5") == "2xl"
   expect renames.new_name(each("A", "aa", "c")) is none
@@ -17,7 +15,8 @@ test "a name that can't be meant is refused, in either column" {
     (".btn", Flaw.leading_dot),
   )
 
-  expect table_of([("a", "b"), each((name, "x"), ("x", name))]) fails BadRename { row: 1, flaw }
+  rows = [row("a", "b"), each(row(name, "x"), row("x", name))]
+  expect Table(rows) fails BadRename { row: 1, flaw }
 }
 
 test "a refusal says which row is bad, counting from 1, and why" {
@@ -31,6 +30,6 @@ test "a refusal says which row is bad, counting from 1, and why" {
 }
 
 test "a class can't have two new names" {
-  rows = [("a", each("a", "b")), ("x", "y"), ("a", "c")]
-  expect table_of(rows) fails BadRename { row: 2, flaw: :contradiction }
+  rows = [row("a", each("a", "b")), row("x", "y"), row("a", "c")]
+  expect Table(rows) fails BadRename { row: 2, flaw: :contradiction }
 }

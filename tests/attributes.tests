@@ -1,28 +1,21 @@
 // A selector on the `class` attribute is reported just if a row changes what it matches.
 
-import classmerge { AttributeSelector, Location, Rename, merge }
-
-// Turns `a>b c>d` into two rows.
-fn rows_of(pairs: Str) -> List<Rename> {
-  pairs.words().map(pair => {
-    (old_name, new_name) = pair.cut('>')
-    Rename { old_name, new_name: new_name else panic("a row has two names") }
-  })
-}
+import classmerge { AttributeSelector, Location }
+import ./helpers { merged, texts_of }
 
 // Returns each selector that's reported, with its row.
 fn reports(css: Str, pairs: Str = "a>btn b>btn") -> List<Text> {
-  merge(css, rows_of(pairs)).attribute_selectors.map(it => {
+  merged(css, pairs).attribute_selectors.map(it => {
     "{css[it.location.start..it.location.end]} {it.old_name}>{it.new_name}"
   })
 }
 
 test "a selector on the class attribute is left as written, and located" {
-  merged = merge(`[class~="a"], .b { color: red }`, rows_of("a>btn b>btn"))
+  result = merged(`[class~="a"], .b { color: red }`)
   location = Location { start: 0, end: 12, line: 1, column: 1 }
-  expect merged.css == `[class~="a"], .btn { color: red }`
-  expect merged.unparsed == []
-  expect merged.attribute_selectors
+  expect result.css == `[class~="a"], .btn { color: red }`
+  expect result.unparsed == []
+  expect result.attribute_selectors
     == [AttributeSelector { location, old_name: "a", new_name: "btn" }]
 }
 
@@ -84,7 +77,7 @@ test "other attributes, and selectors that no row changes, aren't reported" {
   )
 
   expect reports(css) == []
-  expect merge(css, rows_of("a>btn")).unparsed == []
+  expect merged(css, "a>btn").unparsed == []
 }
 
 test "only ASCII letters ignore case" {
@@ -92,9 +85,9 @@ test "only ASCII letters ignore case" {
 }
 
 test "a selector in an unparsed rule is only reported as that" {
-  merged = merge(`[class~="a"] ..x {}`, rows_of("a>btn"))
-  expect merged.attribute_selectors == []
-  expect merged.unparsed.map(part => part.reason) == [:invalid_selector]
+  result = merged(`[class~="a"] ..x {}`, "a>btn")
+  expect result.attribute_selectors == []
+  expect result.unparsed.map(part => part.reason) == [:invalid_selector]
 }
 
 test "a selector is reported just where a class would be renamed" {
@@ -126,8 +119,8 @@ test "a selector is reported just where a class would be renamed" {
 
   // The two are equally long, so that their places can be compared.
   pattern = place.replace("%", selector)
-  edits = merge(pattern.replace("%", ".a/*...*/"), rows_of("a>btn")).edits
-  found = merge(pattern.replace("%", "[class=a]"), rows_of("a>btn")).attribute_selectors
+  edits = merged(pattern.replace("%", ".a/*...*/"), "a>btn").edits
+  found = merged(pattern.replace("%", "[class=a]"), "a>btn").attribute_selectors
   expect found.map(it => it.location.start) == edits.map(change => change.location.start - 1)
 }
 
@@ -154,16 +147,6 @@ fn Operator.matches(self, wanted: Str, value: Str) -> Bool {
     :suffix => wanted != "" and value.ends_with(wanted)
     :substring => wanted != "" and value.contains(wanted)
   }
-}
-
-// Every text that's made of at most `count` of the pieces.
-fn texts_of(pieces: [Str], count: Size) -> List<Text> {
-  var texts: List<Text> = [""]
-  for _ in 0..count {
-    texts = [""] + texts.flat_map(text => pieces.map(piece => text + piece))
-  }
-
-  texts
 }
 
 // Every way to surround one class of an attribute value with at most `count` characters.

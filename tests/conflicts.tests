@@ -1,8 +1,7 @@
-import classmerge { Conflict, Contender, Location, Rename, merge }
+import classmerge { Conflict, Contender, Location }
+import ./helpers { merged }
 
-fn conflicts_in(css: Str) -> List<Conflict> {
-  merge(css, ["a", "b", "c"].map(old_name => Rename { old_name, new_name: "btn" })).conflicts
-}
+fn conflicts_in(css: Str) -> List<Conflict> { merged(css, "a>btn b>btn c>btn").conflicts }
 
 fn summary(conflict: Conflict) -> Text {
   place = (conflict.enclosing + [conflict.selector]).join(" / ")
@@ -193,17 +192,16 @@ test "`&` competes with its one parent, wherever that's written out" {
 }
 
 fn invalid_declarations(css: Str) -> List<Text> {
-  unparsed = merge(css, []).unparsed
+  unparsed = merged(css, "").unparsed
   expect unparsed.all(part => part.reason == :invalid_declaration)
   unparsed.map(part => "{css[part.location.start..part.location.end]}")
 }
 
 test "a hack for an old browser doesn't hide a conflict" {
   css = `.a{width:1px;width:2px\9}.b{width:3px;width:2px\9}`
-  rows = ["a", "b"].map(old_name => Rename { old_name, new_name: "btn" })
   expect report(css) == [".btn width: .b 3px beats .a 1px by order"]
   expect invalid_declarations(css) == [`width:2px\9`, `width:2px\9`]
-  expect merge(css, rows).css == `.btn{width:1px;width:2px\9}.btn{width:3px;width:2px\9}`
+  expect merged(css).css == `.btn{width:1px;width:2px\9}.btn{width:3px;width:2px\9}`
 }
 
 test "a hack for an old browser doesn't make a conflict" {
@@ -240,8 +238,7 @@ test "a scope's limit is relative to its root, and not to the rule around it" {
 
 // Each gain's value, and the members that gain it.
 fn gained(css: Str) -> List<Text> {
-  rows = ["a", "b"].map(old_name => Rename { old_name, new_name: "btn" })
-  merge(css, rows).gains.map(gain => "{gain.winner.value} for {gain.members.join(" ")}")
+  merged(css).gains.map(gain => "{gain.winner.value} for {gain.members.join(" ")}")
 }
 
 test "a rule that's nested in `:scope` is identical to its flat form" {

@@ -1,20 +1,14 @@
-import classmerge { Exclusion, Location, Rename, merge }
+import classmerge { Exclusion, Location }
+import ./helpers { merged, two_families }
 
 // `solo` is in a family of one.
-const rows: List<Rename> = [
-  Rename { old_name: "a", new_name: "btn" },
-  Rename { old_name: "b", new_name: "btn" },
-  Rename { old_name: "c", new_name: "btn" },
-  Rename { old_name: "t", new_name: "bar" },
-  Rename { old_name: "u", new_name: "bar" },
-  Rename { old_name: "solo", new_name: "alone" },
-]
+const rows = "{two_families} solo>alone"
 
 // `marked` has a `«` before each exclusion that's expected, and a `»` after it.
 fn expect_exclusions(marked: Str) {
   css = marked.replace("«", "").replace("»", "")
   var found = "", copied = 0
-  for Exclusion { location, written } in merge(css, rows).exclusions {
+  for Exclusion { location, written } in merged(css, rows).exclusions {
     found.add("{css[copied..location.start]}«{written}»")
     copied = location.end
   }
@@ -23,7 +17,7 @@ fn expect_exclusions(marked: Str) {
 }
 
 test "an exclusion locates a class's name, without its dot" {
-  expect merge(`.a:not(.b){color:red}`, rows).exclusions
+  expect merged(`.a:not(.b){color:red}`, rows).exclusions
     == [Exclusion { location: Location { start: 8, end: 9, line: 1, column: 9 }, written: "b" }]
 }
 
@@ -80,6 +74,6 @@ test "nothing else is an exclusion" {
 
 test "unparsed parts have no exclusions" {
   css = `.a:not(.b) ..x{color:red}`
-  expect merge(css, rows).unparsed.map(part => part.reason) == [:invalid_selector]
+  expect merged(css, rows).unparsed.map(part => part.reason) == [:invalid_selector]
   expect_exclusions(each(css, `.a{:not(&)..x{:not(.b){}}}`, `@mixin x{:not(.a){}}`, `:not(.a){`))
 }

@@ -1,12 +1,5 @@
-import classmerge { Gain, Merged, Rename, merge }
-
-// `rows` is written as `a>btn b>btn`.
-fn merged(css: Str, rows: Str = "a>btn b>btn c>btn t>bar u>bar") -> Merged {
-  merge(css, rows.words().map(row => {
-    (old_name, new_name) = row.cut('>')
-    Rename { old_name, new_name: new_name else panic("a row has two names") }
-  }))
-}
+import classmerge { Gain, Merged }
+import ./helpers { merged, two_families }
 
 fn summary(gain: Gain) -> Text {
   "{gain.winner.selector} {gain.winner.property}:{gain.winner.value} for {gain.members.join(" ")}"
@@ -16,26 +9,26 @@ fn summaries(result: Merged) -> Text { result.gains.map(summary).join("; ") }
 
 // The gains of a stylesheet that has no exclusions.
 fn gains(css: Str) -> Text {
-  result = merged(css)
+  result = merged(css, two_families)
   expect result.exclusions == []
   summaries(result)
 }
 
 test "a declaration that nothing competes with is gained" {
   css = `.a{color:red;float:right}.b{color:blue}.c{color:blue}`
-  expect merged(css).conflicts.size == 1
+  expect merged(css, two_families).conflicts.size == 1
   expect gains(css) == ".a float:right for b c"
   expect merged(css, "a>btn").gains == []
 }
 
 test "a gain gives its selector, what it's nested in and its winner, as a conflict does" {
   css = `@media print{.a:hover{display:none}}.b:hover{display:block}`
-  expect merged(css).conflicts == []
+  expect merged(css, two_families).conflicts == []
   expect gains(css) == ".a:hover display:none for b c; .b:hover display:block for a c"
-  expect merged(css).gains.map(gain => (gain.selector, gain.enclosing))
+  expect merged(css, two_families).gains.map(gain => (gain.selector, gain.enclosing))
     == [(".btn:hover", ["@media print"]), (".btn:hover", [])]
 
-  both = merged(`.t{@media x{.a{top:0!important} .b{top:1}}}`)
+  both = merged(`.t{@media x{.a{top:0!important} .b{top:1}}}`, two_families)
   (gain, conflict) = (both.gains[0], both.conflicts[0])
   expect (gain.selector, gain.enclosing, gain.winner)
     == (conflict.selector, conflict.enclosing, conflict.winner)
@@ -126,7 +119,7 @@ test "a selector with an exclusion gives that family no gains" {
     (`.a,p:not(.b){top:0;i{top:1}}`, ".a top:0 for b c"),
   )
 
-  expect merged(css).exclusions.size == 1
-  expect summaries(merged(css)) == expected
+  expect merged(css, two_families).exclusions.size == 1
+  expect summaries(merged(css, two_families)) == expected
   expect gains(`.a:not(.off){color:red}`) == ".a:not(.off) color:red for b c"
 }

@@ -2,6 +2,7 @@
 // nothing with the library.
 
 import classmerge { Rename, merge }
+import ./helpers { row }
 
 type Class = a | b | c | d
 
@@ -276,7 +277,7 @@ fn Sheet.expected_gains(self, renames: Table) -> List<(Size, Text, List<Text>)> 
 fn rows_of(renames: Table) -> List<Rename> {
   Class.all
     .filter(class => renames[Int(class)] != class)
-    .map(class => Rename { old_name: class.name, new_name: renames[Int(class)].name })
+    .map(class => row(class.name, renames[Int(class)].name))
 }
 
 test "the gains are exactly those that the rule gives" (sheet: Sheet, drawn: Table) {

@@ -2,10 +2,11 @@
 // in a document. Selectors that the library calls identical have to style the same things.
 
 import /src/identity
-import /src/renames { Rename, Table }
+import /src/renames { Table }
 import /src/stylesheet
 import /src/terms { Id }
 import /src/tokens { Tokens }
+import ./helpers { rows_of }
 
 // The document has each path of up to four elements. An element has `.a`, `.b`, both or neither.
 const element_count = 4 + 16 + 64 + 256
@@ -150,7 +151,7 @@ test "a nested rule is identical to its definition, and no merge parts identical
   all = samples()
   rules = all.map(sample => sample.nested()) + all.map(sample => sample.flat())
   before = identities(rules, Table.empty())
-  after = identities(rules, Table([Rename { old_name: "b", new_name: "a" }]))
+  after = identities(rules, Table(rows_of("b>a")))
   expect first_mismatch(rules, before, after) == none
   for at in 0..all.size {
     expect (rules[at], before[at]) == (rules[at], before[all.size + at])

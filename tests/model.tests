@@ -2,6 +2,7 @@
 // structure, so they need no parser and share nothing with the library.
 
 import classmerge { Rename, merge }
+import ./helpers { row }
 
 table Class | plain: Str | written: Str | escaped: Str {
   btn       | "btn"      | "btn"        | `\62 tn`
@@ -47,7 +48,7 @@ type Table = [Class; 3]
 const unchanged: Table = [:btn, :longer, :odd]
 
 fn rows_of(renames: Table) -> List<Rename> {
-  Class.all.map(class => Rename { old_name: class.plain, new_name: renames[Int(class)].plain })
+  Class.all.map(class => row(class.plain, renames[Int(class)].plain))
 }
 
 fn write_selector(selector: Selector, renames: Table) -> Text {
@@ -191,7 +192,7 @@ const scraps = `.a|.a|.b|.a{|.b{|.a{top:1}|.b{top:2}|top:3|{|}|}|;|(|)|[|]|:is(|
 
 test "in any jumble, renaming can be undone, and leaves unparsed parts alone" (picks: [u8]) {
   css = picks.map(pick => scraps[Int(pick) % scraps.size]).join("")
-  swap = [Rename { old_name: "a", new_name: "b" }, Rename { old_name: "b", new_name: "a" }]
+  swap = [row("a", "b"), row("b", "a")]
   expect merge(merge(css, swap).css, swap).css == css
 
   merged = merge(css, swap[..1])

@@ -1,7 +1,8 @@
 // Generates what each rule means, and then one of the ways to write that, flat or nested. The
 // expected conflicts come from the meanings, so they share nothing with the library.
 
-import classmerge { Conflict, Rename, merge }
+import classmerge { Conflict, merge }
+import ./helpers { row }
 
 type Class = a | b | c
 
@@ -242,7 +243,7 @@ test "nested rules, layers, scopes and shorthands conflict just where a style ch
   sheet: Sheet,
   renames: Table,
 ) {
-  rows = Class.all.map(class => Rename { old_name: class.name, new_name: renames[Int(class)].name })
+  rows = Class.all.map(class => row(class.name, renames[Int(class)].name))
   merged = merge(sheet.written(unchanged), rows)
   expect merged.css == sheet.written(renames)
   expect merged.unparsed == []

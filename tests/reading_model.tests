@@ -2,7 +2,7 @@
 // browser reads there. They have to conflict just if it reads them differently. This shares nothing
 // with the library.
 
-import classmerge { Rename, merge }
+import ./helpers { against, merged }
 
 // `amount` is in halves. CSS calls a number an integer only if it has no point and no exponent.
 table Number   | written: Str | amount: Int | unit: Str | is_integer: Bool {
@@ -43,10 +43,10 @@ fn check(declaration: Str, wanted: Wanted, numbers: [Number] = Number.all) {
     }
   }
 
-  merged = merge(css, ["a", "b"].map(old_name => Rename { old_name, new_name: "btn" }))
-  expect merged.unparsed == []
+  result = merged(css)
+  expect result.unparsed == []
 
-  found = merged.conflicts.map(conflict => conflict.selector)
+  found = result.conflicts.map(conflict => conflict.selector)
   missed = expected.filter(pair => not found.has(pair))
   made_up = found.filter(pair => not expected.has(pair))
   expect (declaration, missed.first(), made_up.first()) == (declaration, none, none)
@@ -209,9 +209,8 @@ test "a hash is a color, unless it's an element's id" {
   hashes = [("#abc", 0), (`#\61 bc`, 0), ("#ABC", 1), ("#aBc", 2), ("#aabbcc", 3), ("#abcf", 4)]
   for first in hashes {
     for second in hashes {
-      css = ".a\{{declaration.replace("$", first.0)}}.b\{{declaration.replace("$", second.0)}}"
-      merged = merge(css, ["a", "b"].map(old_name => Rename { old_name, new_name: "btn" }))
-      expect (css, merged.conflicts.size == 1) == (css, is_id and first.1 != second.1)
+      result = against(declaration.replace("$", first.0), declaration.replace("$", second.0))
+      expect (result.css, result.conflicts.size == 1) == (result.css, is_id and first.1 != second.1)
     }
   }
 }

@@ -1,11 +1,9 @@
-import classmerge { BadRename, Edit, Location, Rename, Unparsed, merge }
+import classmerge { BadRename, Edit, Location, Unparsed }
+import ./helpers { merged }
 
-const buttons: List<Rename> = [
-  Rename { old_name: "a", new_name: "btn" },
-  Rename { old_name: "sm:b", new_name: "btn" },
-]
+const buttons = "a>btn sm:b>btn"
 
-fn rewritten(css: Str) -> Text { merge(css, buttons).css }
+fn rewritten(css: Str) -> Text { merged(css, buttons).css }
 
 test rewritten {
   ""                                         => ""
@@ -25,13 +23,11 @@ test "what only looks like a class stays" {
     `@import "x.a"; @layer x.a { ::view-transition-old(.a) {} } @supports selector(.a) {}`,
   )
 
-  merged = merge(css, buttons)
-  expect merged.css == css and merged.edits == [] and merged.unparsed == []
+  result = merged(css, buttons)
+  expect result.css == css and result.edits == [] and result.unparsed == []
 }
 
-fn renamed_to(new_name: Str) -> Text {
-  merge(`.a b,.a>b{}`, [Rename { old_name: "a", new_name }]).css
-}
+fn renamed_to(new_name: Str) -> Text { merged(`.a b,.a>b{}`, "a>{new_name}").css }
 
 test renamed_to {
   "2"     => `.\32  b,.\32 >b{}`
@@ -40,16 +36,16 @@ test renamed_to {
 }
 
 test "edits and unparsed rules are located in the text that was passed in" {
-  merged = merge("\u{feff}.a\{}\r\n\r/*é😀*/.a\{} .a..x\{\n}\n.a\{}", buttons)
-  expect merged.css == "\u{feff}.btn\{}\r\n\r/*é😀*/.btn\{} .a..x\{\n}\n.btn\{}"
-  expect merged.edits == [
+  result = merged("\u{feff}.a\{}\r\n\r/*é😀*/.a\{} .a..x\{\n}\n.a\{}", buttons)
+  expect result.css == "\u{feff}.btn\{}\r\n\r/*é😀*/.btn\{} .a..x\{\n}\n.btn\{}"
+  expect result.edits == [
     Edit { location: Location { start: 4, end: 5, line: 1, column: 2 }, replacement: "btn" },
     Edit { location: Location { start: 21, end: 22, line: 3, column: 8 }, replacement: "btn" },
     Edit { location: Location { start: 35, end: 36, line: 5, column: 2 }, replacement: "btn" },
   ]
 
   location = Location { start: 25, end: 33, line: 3, column: 12 }
-  expect merged.unparsed == [Unparsed { location, reason: :invalid_selector }]
+  expect result.unparsed == [Unparsed { location, reason: :invalid_selector }]
 }
 
 test "wherever the text is cut off, its whole rules are renamed and the rest is located" {
@@ -59,15 +55,14 @@ test "wherever the text is cut off, its whole rules are renamed and the rest is 
   )
 
   for end in 1..rule.size {
-    merged = merge(`.a{}` + rule[..end], buttons)
-    expect merged.css == `.btn{}` + rule[..end]
-    expect merged.unparsed.map(part => (part.location.start, part.reason)) == [(4, :unfinished)]
+    result = merged(`.a{}` + rule[..end], buttons)
+    expect result.css == `.btn{}` + rule[..end]
+    expect result.unparsed.map(part => (part.location.start, part.reason)) == [(4, :unfinished)]
   }
 
-  expect merge(rule, buttons).unparsed == []
+  expect merged(rule, buttons).unparsed == []
 }
 
 test "a bad table is refused" {
-  rows = [Rename { old_name: ".a", new_name: "b" }]
-  expect merge("", rows) fails BadRename { row: 0, flaw: :leading_dot }
+  expect merged("", ".a>b") fails BadRename { row: 0, flaw: :leading_dot }
 }

@@ -1,14 +1,12 @@
 // Rules that a browser drops have to be copied untouched and located.
 
-import classmerge { Rename, merge }
-
-const buttons: List<Rename> = [Rename { old_name: "a", new_name: "btn" }]
+import ./helpers { lists_of, merged, texts_of }
 
 // Whether all of `rule` is located, and the rules around it are still renamed.
 fn is_located(rule: Str) -> Bool {
-  merged = merge(`.a{}` + rule + `.a{}`, buttons)
-  merged.css == `.btn{}` + rule + `.btn{}`
-    and merged.unparsed.map(part => (part.location.start, part.location.end))
+  result = merged(`.a{}` + rule + `.a{}`, "a>btn")
+  result.css == `.btn{}` + rule + `.btn{}`
+    and result.unparsed.map(part => (part.location.start, part.location.end))
       == [(4, 4 + rule.size)]
 }
 
@@ -26,17 +24,7 @@ test "an at-rule that doesn't have its form is located" {
   expect is_located(rule)
 }
 
-fn is_parsed(css: Str) -> Bool { merge(css, buttons).unparsed.is_empty() }
-
-// Every text that's made of at most `count` of the pieces.
-fn texts_of(pieces: [Str], count: Size) -> List<Text> {
-  var texts: List<Text> = [""]
-  for _ in 0..count {
-    texts = [""] + texts.flat_map(text => pieces.map(piece => text + piece))
-  }
-
-  texts
-}
+fn is_parsed(css: Str) -> Bool { merged(css, "a>btn").unparsed.is_empty() }
 
 // A valid use of each at-rule but the queries, in which CSS allows anything.
 const statements = """
@@ -104,7 +92,7 @@ test "a rule with a bad position or an empty argument is located, and wins nothi
   )
 
   rule = ".a, p{pseudo}" + `{ top: 2 }`
-  expect merge(`.btn { top: 1 }` + rule, buttons).conflicts == []
+  expect merged(`.btn { top: 1 }` + rule, "a>btn").conflicts == []
   expect is_located(rule)
 }
 
@@ -143,16 +131,6 @@ test "only a forgiving list may be empty, and only a child's position may have `
     expect is_parsed(":nth-{name}(2 of p)" + `{}`) == name.ends_with("child")
     expect is_located(":nth-{name}(2 of)" + `{}`)
   }
-}
-
-// Every list of at most `count` of the pieces.
-fn lists_of(pieces: [Str], count: Size) -> List<List<Text>> {
-  var lists: List<List<Text>> = [[]]
-  for _ in 0..count {
-    lists = [[]] + lists.flat_map(list => pieces.map(piece => list + ["{piece}"]))
-  }
-
-  lists
 }
 
 test "a declaration is invalid just if its value ends in a hack, unless its property is custom" {

@@ -1,12 +1,7 @@
 // One value that's spelled two ways is no conflict.
 
-import classmerge { Merged, Rename, merge }
-
-fn merged(css: Str, old_names: Str = "a b") -> Merged {
-  merge(css, old_names.words().map(old_name => Rename { old_name, new_name: "btn" }))
-}
-
-fn against(first: Str, second: Str) -> Merged { merged(".a\{{first}}.b\{{second}}") }
+import classmerge { Merged }
+import ./helpers { against, merged }
 
 test "a merge that only brings spellings together reports nothing, and keeps each of them" {
   result = against("margin:0;opacity:.9;color:#333", "margin:0px;opacity:0.90;color:#333333")
@@ -52,7 +47,7 @@ fn outcomes(result: Merged) -> List<Text> {
 }
 
 test "an old selector whose value is the same as the winner's isn't a loser" {
-  expect outcomes(merged(`.a{top:0}.b{top:1px}.c{top:0px}`, "a b c"))
+  expect outcomes(merged(`.a{top:0}.b{top:1px}.c{top:0px}`, "a>btn b>btn c>btn"))
     == [".c 0px beats .b by order"]
 }
 
@@ -120,6 +115,6 @@ test "spellings that a browser reads alike don't conflict" {
 }
 
 test "zero lengths are the same as each other, even where a plain zero isn't one" {
-  expect outcomes(merged(`.a{--g:0}.b{--g:0em}.c{--g:0px}`, "a b c"))
+  expect outcomes(merged(`.a{--g:0}.b{--g:0em}.c{--g:0px}`, "a>btn b>btn c>btn"))
     == [".c 0px beats .a by order"]
 }
