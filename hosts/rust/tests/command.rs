@@ -1,8 +1,8 @@
 //! Runs the built command on real files.
 
-use std::fs;
-use std::path::Path;
-use std::process::Command;
+mod common;
+
+use common::{Folder, BUTTONS, TOOL};
 
 struct Outcome {
     code: i32,
@@ -13,23 +13,14 @@ struct Outcome {
 
 /// Runs the command in a folder of its own, which is named for the test.
 fn run(test: &str, table: &str, css: impl AsRef<[u8]>) -> Outcome {
-    let folder = Path::new(env!("CARGO_TARGET_TMPDIR")).join(test);
-    fs::create_dir_all(&folder).unwrap();
-    fs::write(folder.join("table.txt"), table).unwrap();
-    fs::write(folder.join("in.css"), css).unwrap();
-    let output = Command::new(env!("CARGO_BIN_EXE_merge-classes"))
-        .args(["table.txt", "in.css", "out.css"])
-        .current_dir(&folder)
-        .output()
-        .unwrap();
-
-    let written = fs::read_to_string(folder.join("out.css")).ok();
-    fs::remove_dir_all(&folder).unwrap();
+    let folder = Folder::new(test, table, css);
+    let paths = ["table.txt", "in.css", "out.css"];
+    let output = folder.command(TOOL).args(paths).output().unwrap();
     Outcome {
         code: output.status.code().unwrap(),
         stdout: String::from_utf8(output.stdout).unwrap(),
         stderr: String::from_utf8(output.stderr).unwrap(),
-        written,
+        written: folder.read("out.css"),
     }
 }
 
@@ -43,7 +34,7 @@ fn a_clean_merge_is_silent() {
 #[test]
 fn one_value_spelled_two_ways_is_copied_silently() {
     let css = ".a{margin:0;opacity:.9;color:#333}.b{margin:0px;opacity:0.90;color:#333333}";
-    let outcome = run("spellings", "a btn\nb btn", css);
+    let outcome = run("spellings", BUTTONS, css);
     assert_eq!(
         outcome.written.unwrap(),
         ".btn{margin:0;opacity:.9;color:#333}.btn{margin:0px;opacity:0.90;color:#333333}"
@@ -65,7 +56,7 @@ fn an_unparsed_rule_is_copied_and_located() {
 #[test]
 fn a_selector_on_the_class_attribute_is_copied_and_located() {
     let css = r#"[class~="a"], .b { color: red }"#;
-    let outcome = run("attribute", "a btn\nb btn", css);
+    let outcome = run("attribute", BUTTONS, css);
     assert_eq!(
         outcome.written.unwrap(),
         r#"[class~="a"], .btn { color: red }"#
@@ -101,7 +92,7 @@ fn a_plain_renaming_has_no_gains() {
 #[test]
 fn gains_and_exclusions_come_last_and_take_one_line_each() {
     let css = ":not(.b){}.a,\r\np{i\rb{margin:0\n1px!important}}[class=a]{}";
-    let outcome = run("last", "a btn\nb btn", css);
+    let outcome = run("last", BUTTONS, css);
     let expected = "in.css:4:16: renaming a to btn changes what this attribute selector matches
 in.css:3:3: i b { margin: 0 1px !important } in .btn, p is gained by b
 in.css:1:7: excluding b now shuts out its whole family
@@ -111,7 +102,7 @@ in.css:1:7: excluding b now shuts out its whole family
 
 #[test]
 fn an_exclusion_is_located() {
-    let outcome = run("exclusion", "a btn\nb btn", ".a:not(.b){color:red}");
+    let outcome = run("exclusion", BUTTONS, ".a:not(.b){color:red}");
     assert_eq!(outcome.written.unwrap(), ".btn:not(.btn){color:red}");
     assert_eq!(
         outcome.stdout,

@@ -1,8 +1,8 @@
 //! Runs the built command where it can't finish writing.
 
-use std::fs;
-use std::path::Path;
-use std::process::Command;
+mod common;
+
+use common::{Folder, BUTTONS, TOOL};
 
 /// The exit code, if there is one, and what's then in the stylesheet.
 type Outcome = (Option<i32>, String);
@@ -13,22 +13,17 @@ fn stylesheet(rules: usize) -> String {
 
 /// Runs a shell script, in which `merge` rewrites in.css in place.
 fn run(test: &str, css: &str, script: &str) -> Outcome {
-    let folder = Path::new(env!("CARGO_TARGET_TMPDIR")).join(test);
-    fs::create_dir_all(&folder).unwrap();
-    fs::write(folder.join("table.txt"), "a btn\nb btn").unwrap();
-    fs::write(folder.join("in.css"), css).unwrap();
+    let folder = Folder::new(test, BUTTONS, css);
     let script = format!(r#"merge() {{ exec "$0" table.txt in.css in.css; }}; {script}"#);
     // A shell can't restore a signal that its caller ignores.
-    let output = Command::new("env")
+    let output = folder
+        .command("env")
         .args(["--default-signal=XFSZ", "sh"])
-        .args(["-c", &script, env!("CARGO_BIN_EXE_merge-classes")])
-        .current_dir(&folder)
+        .args(["-c", &script, TOOL])
         .output()
         .unwrap();
 
-    let left = fs::read_to_string(folder.join("in.css")).unwrap();
-    fs::remove_dir_all(&folder).unwrap();
-    (output.status.code(), left)
+    (output.status.code(), folder.read("in.css").unwrap())
 }
 
 #[test]

@@ -1,25 +1,23 @@
 //! Calls the library with one list of selectors that names thousands of families.
 
+mod common;
+
 use std::time::{Duration, Instant};
 
+use common::{is_ever_fast, row};
 use stet_classmerge::{merge, Rename};
 
 const NAMES: usize = 4000;
+const ATTEMPTS: usize = 3;
 const TIME_LIMIT: Duration = Duration::from_secs(10);
 
 /// For four times the names. Work that grows with their square gives 16.
 const ALLOWED_RATIO: u32 = 32;
 
-/// A busy machine can spoil one timing, so it takes this many bad ones to fail.
-const ATTEMPTS: usize = 3;
-
 /// Merges classes in pairs, and checks the answer. `%` stands for a list of all but `left_out`.
 fn time(pattern: &str, count: usize, left_out: Option<&str>) -> Duration {
     let renames: Vec<Rename> = (0..count)
-        .map(|n| Rename {
-            old_name: format!("c{n}"),
-            new_name: format!("n{}", n / 2),
-        })
+        .map(|n| row(&format!("c{n}"), &format!("n{}", n / 2)))
         .collect();
     let list: Vec<String> = renames
         .iter()
@@ -48,7 +46,7 @@ fn time(pattern: &str, count: usize, left_out: Option<&str>) -> Duration {
 fn a_list_of_many_families_takes_seconds_and_grows_with_its_square() {
     for pattern in ["%{&:hover{top:0}}", ":where(%){top:0}"] {
         for left_out in [None, Some("c1")] {
-            let is_fast = (0..ATTEMPTS).any(|_| {
+            let is_fast = is_ever_fast(ATTEMPTS, || {
                 let [small, large] = [NAMES / 4, NAMES].map(|n| time(pattern, n, left_out));
                 println!("{small:?}, and then {large:?}");
                 large < TIME_LIMIT && large < small * ALLOWED_RATIO

@@ -1,25 +1,17 @@
 //! Checks that the work grows with the size of a stylesheet, and not with its square.
 
+mod common;
+
 use std::time::{Duration, Instant};
 
-use stet_classmerge::{merge, Merged, Rename};
+use common::{is_ever_fast, merged};
 
 const SMALL: usize = 60;
 const FACTOR: usize = 32;
+const ATTEMPTS: usize = 10;
 
 /// Linear work gives about 1, and quadratic work up to `FACTOR`.
 const ALLOWED_RATIO: u32 = 4;
-
-/// A busy machine can spoil one timing, so it takes this many bad ones to fail.
-const ATTEMPTS: usize = 10;
-
-fn merged(css: &str) -> Merged {
-    let renames = ["a", "b"].map(|name| Rename {
-        old_name: name.into(),
-        new_name: "btn".into(),
-    });
-    merge(css, &renames).unwrap()
-}
 
 fn time(css: &str, repeats: usize) -> Duration {
     let start = Instant::now();
@@ -37,7 +29,9 @@ fn assert_linear(stylesheet: impl Fn(usize) -> String) {
 /// Compares one large stylesheet with `repeats` small ones, which have `count` of each part.
 fn assert_grows_by(repeats: usize, count: usize, stylesheet: impl Fn(usize) -> String) {
     let (small, large) = (stylesheet(count), stylesheet(count * FACTOR));
-    let is_fast = (0..ATTEMPTS).any(|_| time(&large, 1) < time(&small, repeats) * ALLOWED_RATIO);
+    let is_fast = is_ever_fast(ATTEMPTS, || {
+        time(&large, 1) < time(&small, repeats) * ALLOWED_RATIO
+    });
     assert!(is_fast, "too slow with more of {}", stylesheet(2));
 }
 

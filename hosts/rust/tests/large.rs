@@ -1,19 +1,18 @@
 //! Calls the library with stylesheets that are far larger and deeper than real ones, on the small
 //! stack of a test's thread.
 
+mod common;
+
+use common::{merged, row};
 use stet_classmerge::{merge, Merged, Rename};
 
 const COUNT: usize = 100_000;
 
-/// Merges `.a` and `.b` into `.btn`. These stylesheets have no other text that looks like them.
-fn merged(css: &str) -> Merged {
-    let renames = ["a", "b"].map(|name| Rename {
-        old_name: name.into(),
-        new_name: "btn".into(),
-    });
-    let merged = merge(css, &renames).unwrap();
-    assert!(merged.css == css.replace(".b", ".btn").replace(".a", ".btn"));
-    merged
+/// Checks the new text too. These stylesheets have nothing else that looks like `.a` or `.b`.
+fn checked(css: &str) -> Merged {
+    let result = merged(css);
+    assert!(result.css == css.replace(".b", ".btn").replace(".a", ".btn"));
+    result
 }
 
 fn numbered(part: impl Fn(usize) -> String) -> String {
@@ -24,7 +23,7 @@ fn numbered(part: impl Fn(usize) -> String) -> String {
 fn many_conflicts_on_one_line() {
     let css =
         numbered(|n| format!(".é{n} .a{{color:red;margin:0}}.é{n} .b{{color:blue;margin:0}}"));
-    let conflicts = merged(&css).conflicts;
+    let conflicts = checked(&css).conflicts;
     assert_eq!(conflicts.len(), COUNT);
 
     let last = &conflicts[COUNT - 1].winner.location;
@@ -34,7 +33,7 @@ fn many_conflicts_on_one_line() {
 #[test]
 fn many_rules_for_one_selector() {
     let css = numbered(|n| format!(".a{{top:{n}px;--x{n}:1}}.b{{top:{n}em}}"));
-    assert_eq!(merged(&css).conflicts.len(), 1);
+    assert_eq!(checked(&css).conflicts.len(), 1);
 }
 
 #[test]
@@ -47,7 +46,7 @@ fn numbers_with_a_million_digits() {
         (format!("1.{zeros}1"), format!("1.{zeros}"), 1),
     ] {
         let css = format!(".a{{top:{first}px}}.b{{top:{second}px}}");
-        assert_eq!(merged(&css).conflicts.len(), conflicts);
+        assert_eq!(checked(&css).conflicts.len(), conflicts);
     }
 }
 
@@ -55,7 +54,7 @@ fn numbers_with_a_million_digits() {
 fn many_selectors_on_the_class_attribute() {
     let long = format!("[class='{}b']{{}}", numbered(|n| format!("x{n} ")));
     let css = numbered(|n| format!("[class*='x{n} a' i],")) + &long;
-    let found = merged(&css).attribute_selectors;
+    let found = checked(&css).attribute_selectors;
     assert_eq!(found.len(), COUNT + 1);
     assert_eq!(found[COUNT].old_name, "b");
 }
@@ -71,7 +70,7 @@ fn deeply_nested_rules() {
     ] {
         let closing = "}".repeat(COUNT);
         let css = format!("p{{{opening}.a{{top:1}}.b{{top:2}}{closing}}}");
-        assert_eq!(merged(&css).conflicts[0].enclosing.len(), COUNT + 1);
+        assert_eq!(checked(&css).conflicts[0].enclosing.len(), COUNT + 1);
     }
 }
 
@@ -79,7 +78,7 @@ fn deeply_nested_rules() {
 fn deeply_nested_selectors() {
     let (opening, closing) = (":is(".repeat(COUNT), ")".repeat(COUNT));
     let css = format!("{opening}.a{closing}{{top:1}}{opening}.b{closing}{{top:2}}");
-    assert_eq!(merged(&css).conflicts.len(), 1);
+    assert_eq!(checked(&css).conflicts.len(), 1);
 }
 
 #[test]
@@ -87,7 +86,7 @@ fn a_gain_deep_inside_a_list_of_members() {
     let (opening, closing) = (":is(".repeat(COUNT), ")".repeat(COUNT));
     let (rules, ends) = ("&:hover{".repeat(COUNT), "}".repeat(COUNT));
     let css = format!("{opening}.a,.b{closing}{{{rules}top:0;.a{{top:1}}{ends}}}");
-    let gains = merged(&css).gains;
+    let gains = checked(&css).gains;
     assert_eq!(gains.len(), 1);
     assert_eq!(gains[0].members, ["b"]);
     assert_eq!(gains[0].enclosing.len(), COUNT + 1);
@@ -95,7 +94,7 @@ fn a_gain_deep_inside_a_list_of_members() {
 
 #[test]
 fn many_gains_and_exclusions() {
-    let found = merged(&numbered(|n| {
+    let found = checked(&numbered(|n| {
         format!(".x{n} .a{{top:0;i:not(&){{top:1}}}}")
     }));
     assert_eq!((found.gains.len(), found.exclusions.len()), (COUNT, COUNT));
@@ -103,12 +102,7 @@ fn many_gains_and_exclusions() {
 
 #[test]
 fn a_family_with_many_members() {
-    let renames: Vec<Rename> = (0..COUNT)
-        .map(|n| Rename {
-            old_name: format!("x{n}"),
-            new_name: "btn".into(),
-        })
-        .collect();
+    let renames: Vec<Rename> = (0..COUNT).map(|n| row(&format!("x{n}"), "btn")).collect();
     let css = numbered(|n| format!(".x{n}{{top:0}}")) + &numbered(|n| format!(".x{n},"));
     let gains = merge(&(css + "p{left:0}.x0{right:0}"), &renames)
         .unwrap()
@@ -120,6 +114,6 @@ fn a_family_with_many_members() {
 #[test]
 fn many_things_that_are_never_closed() {
     for opening in ["{", "(", "/* ", "url(", "'\n"] {
-        assert_eq!(merged(&opening.repeat(COUNT)).unparsed.len(), 1);
+        assert_eq!(checked(&opening.repeat(COUNT)).unparsed.len(), 1);
     }
 }

@@ -1,10 +1,13 @@
 //! Runs the built command with an output that's a symbolic link.
 
+mod common;
+
 use std::collections::BTreeMap;
 use std::fs;
 use std::os::unix::fs::symlink;
 use std::path::{Path, PathBuf};
-use std::process::Command;
+
+use common::{folder_for, Folder, BUTTONS, TOOL};
 
 const MERGED: &str = ".btn,.btn{top:0}";
 
@@ -39,19 +42,14 @@ fn read_tree(top: &Path, folder: &Path, found: &mut Tree) {
 
 /// The folder that a test's tree is made in.
 fn site(test: &str) -> PathBuf {
-    Path::new(env!("CARGO_TARGET_TMPDIR"))
-        .join(test)
-        .join("site")
+    folder_for(test).join("site")
 }
 
 /// Makes `before`, merges into its out/link.css, and returns the exit code and what's there then.
 fn run(test: &str, before: &Tree) -> (i32, Tree) {
+    let folder = Folder::new(test, BUTTONS, ".a,.b{top:0}");
     let site = site(test);
-    let folder = site.parent().unwrap();
-    let _ = fs::remove_dir_all(folder);
     fs::create_dir_all(site.join("out")).unwrap();
-    fs::write(folder.join("table.txt"), "a btn\nb btn").unwrap();
-    fs::write(folder.join("in.css"), ".a,.b{top:0}").unwrap();
     for (path, entry) in before {
         match entry {
             Entry::Folder => fs::create_dir_all(site.join(path)).unwrap(),
@@ -60,7 +58,8 @@ fn run(test: &str, before: &Tree) -> (i32, Tree) {
         }
     }
 
-    let output = Command::new(env!("CARGO_BIN_EXE_merge-classes"))
+    let output = folder
+        .command(TOOL)
         .args(["../table.txt", "../in.css", "out/link.css"])
         .current_dir(&site)
         .output()
@@ -68,7 +67,6 @@ fn run(test: &str, before: &Tree) -> (i32, Tree) {
 
     let mut after = Tree::new();
     read_tree(&site, &site, &mut after);
-    fs::remove_dir_all(folder).unwrap();
     (output.status.code().unwrap(), after)
 }
 
