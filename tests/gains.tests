@@ -1,17 +1,10 @@
-import classmerge { Gain, Merged }
-import ./helpers { merged, two_families }
-
-fn summary(gain: Gain) -> Text {
-  "{gain.winner.selector} {gain.winner.property}:{gain.winner.value} for {gain.members.join(" ")}"
-}
-
-fn summaries(result: Merged) -> Text { result.gains.map(summary).join("; ") }
+import ./helpers { gains_of, merged, two_families }
 
 // The gains of a stylesheet that has no exclusions.
 fn gains(css: Str) -> Text {
   result = merged(css, two_families)
   expect result.exclusions == []
-  summaries(result)
+  gains_of(result)
 }
 
 test "a declaration that nothing competes with is gained" {
@@ -36,14 +29,14 @@ test "a gain gives its selector, what it's nested in and its winner, as a confli
 
 test "the new name is a member if it's a class in a parsed selector, and isn't renamed" {
   css = `.a{top:0}.btn{left:0}`
-  expect summaries(merged(css, "a>btn")) == ".a top:0 for btn; .btn left:0 for a"
+  expect gains_of(merged(css, "a>btn")) == ".a top:0 for btn; .btn left:0 for a"
   expect merged(css, "a>btn btn>x").gains == []
   expect merged(`.a{top:0}.btn..x{left:0}`, "a>btn").gains == []
-  expect summaries(merged(css, "a>btn b>btn btn>x")) == ".a top:0 for b"
+  expect gains_of(merged(css, "a>btn b>btn btn>x")) == ".a top:0 for b"
 }
 
 test "members are sorted by their bytes, across families" {
-  expect summaries(merged(`.a .m{top:0}`, "é>x a>x z>x B>x m>y n>y n>y"))
+  expect gains_of(merged(`.a .m{top:0}`, "é>x a>x z>x B>x m>y n>y n>y"))
     == ".a .m top:0 for B n z é"
 }
 
@@ -120,6 +113,6 @@ test "a selector with an exclusion gives that family no gains" {
   )
 
   expect merged(css, two_families).exclusions.size == 1
-  expect summaries(merged(css, two_families)) == expected
+  expect gains_of(merged(css, two_families)) == expected
   expect gains(`.a:not(.off){color:red}`) == ".a:not(.off) color:red for b c"
 }

@@ -1,6 +1,6 @@
-// What several test files need: tables, stylesheets and lists of texts to try.
+// What several test files need: tables, stylesheets, short forms of reports, and texts to try.
 
-import classmerge { Merged, Rename, merge }
+import classmerge { Contender, Merged, Rename, merge }
 
 pub const two_families = "a>btn b>btn c>btn t>bar u>bar"
 
@@ -18,6 +18,29 @@ pub fn merged(css: Str, pairs: Str = "a>btn b>btn") -> Merged { merge(css, rows_
 
 // Merges a rule for `.a` and a rule for `.b`, which have these declarations.
 pub fn against(first: Str, second: Str) -> Merged { merged(".a\{{first}}.b\{{second}}") }
+
+// Each is like `@media x / .btn top: .b 2 beats .a 1 by order`.
+pub fn conflicts_of(result: Merged) -> List<Text> {
+  result.conflicts.map(conflict => {
+    path = (conflict.enclosing + [conflict.selector]).join(" / ")
+    losers = conflict.losers.map(loser => "{side(loser.contender)} by {loser.lost_by.name}")
+    "{path} {conflict.property}: {side(conflict.winner)} beats {losers.join(", ")}"
+  })
+}
+
+pub fn conflicts_in(css: Str) -> List<Text> { conflicts_of(merged(css, two_families)) }
+
+pub fn side(contender: Contender) -> Text { "{contender.selector} {contender.value}" }
+
+// Each is like `.a top:0 for b c`, and `; ` comes between them.
+pub fn gains_of(result: Merged) -> Text {
+  lines = result.gains.map(gain => {
+    Contender { selector, property, value, .. } = gain.winner
+    "{selector} {property}:{value} for {gain.members.join(" ")}"
+  })
+
+  lines.join("; ")
+}
 
 // Turns `.a => .b` into `.a { .b { top: 0 } }`.
 pub fn nested(preludes: Str) -> Text {

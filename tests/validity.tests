@@ -1,6 +1,6 @@
-// Rules that a browser drops have to be copied untouched and located.
+// Rules and declarations that a browser drops have to be copied untouched and located.
 
-import ./helpers { lists_of, merged, texts_of }
+import ./helpers { conflicts_in, lists_of, merged, texts_of }
 
 // Whether all of `rule` is located, and the rules around it are still renamed.
 fn is_located(rule: Str) -> Bool {
@@ -131,6 +131,37 @@ test "only a forgiving list may be empty, and only a child's position may have `
     expect is_parsed(":nth-{name}(2 of p)" + `{}`) == name.ends_with("child")
     expect is_located(":nth-{name}(2 of)" + `{}`)
   }
+}
+
+fn invalid_declarations(css: Str) -> List<Text> {
+  unparsed = merged(css, "").unparsed
+  expect unparsed.all(part => part.reason == :invalid_declaration)
+  unparsed.map(part => "{css[part.location.start..part.location.end]}")
+}
+
+test "a hack for an old browser doesn't hide a conflict" {
+  css = `.a{width:1px;width:2px\9}.b{width:3px;width:2px\9}`
+  expect conflicts_in(css) == [".btn width: .b 3px beats .a 1px by order"]
+  expect invalid_declarations(css) == [`width:2px\9`, `width:2px\9`]
+  expect merged(css).css == `.btn{width:1px;width:2px\9}.btn{width:3px;width:2px\9}`
+}
+
+test "a hack for an old browser doesn't make a conflict" {
+  (css, hack) = each(
+    (`.a{color:red}.b{color:red;color:blue \9}`, `color:blue \9`),
+    (`.a{top:1px;top:2px\0/}.b{top:1px}`, `top:2px\0/`),
+    (`.a{top:1px}.b{top:2px\9 !important}`, `top:2px\9 !important`),
+  )
+
+  expect conflicts_in(css) == []
+  expect invalid_declarations(css) == [hack]
+}
+
+test "a string or a custom property isn't a hack" {
+  css = `.a{content:"\9";--v:1\9}.b{content:"x";--v:2}`
+  expect invalid_declarations(css) == []
+  expect conflicts_in(css)
+    == [`.btn content: .b "x" beats .a "\9" by order`, `.btn --v: .b 2 beats .a 1\9 by order`]
 }
 
 test "a declaration is invalid just if its value ends in a hack, unless its property is custom" {

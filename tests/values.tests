@@ -63,6 +63,12 @@ test "a number that's malformed is compared as the tokens that it makes" {
   expect against("top:{value}", "top:1").conflicts.size == 1
 }
 
+test "an escape in a value neither hides a conflict nor makes one" {
+  expect merged(`.a { top: 1\30 px } .b { top: 10px }`).conflicts.size == 1
+  expect merged(`.a { mask: url(a\ ) } .b { mask: url(a\\) }`).conflicts.size == 1
+  expect merged(`.a { mask: element(#\67) } .b { mask: element(#g) }`).conflicts == []
+}
+
 test "selectors and conditions keep their own spellings" {
   css = each(
     `#abc .a{top:1px}#aabbcc .b{top:2px}`,
