@@ -91,6 +91,12 @@ test "each family is tried with the others as they're written" {
   expect gains(`.t,.u{.a{top:0}}.t .b{top:1}`) == ".t .b top:1 for a c u"
 }
 
+test "if a rule's selectors become identical, only the first one's forms are tried" {
+  result = merged(`.u .a,.t .b,.t .a{top:0}`, "a>btn b>btn t>bar u>bar")
+  expect result.conflicts == []
+  expect gains_of(result) == ".u .a top:0 for b"
+}
+
 test "a scope's root names a family for all that's inside it" {
   expect gains(`@scope (.a){i{top:0}}`) == "i top:0 for b c"
   expect gains(`@scope (.a){top:0}@scope (.b){&{top:1}}`) == "& top:1 for c"

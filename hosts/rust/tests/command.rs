@@ -90,6 +90,14 @@ fn a_plain_renaming_has_no_gains() {
 }
 
 #[test]
+fn a_second_run_changes_nothing_but_reports_gains() {
+    let outcome = run("second-run", BUTTONS, ".btn,.btn{top:0}");
+    assert_eq!(outcome.written.unwrap(), ".btn,.btn{top:0}");
+    let expected = "in.css:1:11: .btn { top: 0 } is gained by a, b\n";
+    assert_eq!((outcome.code, outcome.stdout.as_str()), (1, expected));
+}
+
+#[test]
 fn gains_and_exclusions_come_last_and_take_one_line_each() {
     let css = ":not(.b){}.a,\r\np{i\rb{margin:0\n1px!important}}[class=a]{}";
     let outcome = run("last", BUTTONS, css);
