@@ -5,7 +5,7 @@ import ./identity { Target }
 import ./shorthands
 import ./stylesheet { Rule }
 import ./tokens { Run, Tokens }
-import ./usage { Use, Usage, comes_from, entries_by_longhand, is_parsed }
+import ./usage { Change, Use, Usage, comes_from, entries_by_longhand, is_parsed }
 import ./values
 
 pub data Contest { property: Text, verdict: Verdict }
@@ -76,18 +76,18 @@ pub fn find(tokens: Tokens, rules: [Rule], usage: Usage) -> List<Contest> {
 
 // Groups the selectors that may have become identical to another.
 fn merged_groups(usage: Usage) -> Map<Target, List<Use>> {
-  merged_selectors = merged(usage.selectors.flat_map(list => list.map(it => (it.before, it.after))))
+  merged_selectors = merged(usage.selectors.flat_map(list => list.map(it => it.selector)))
   merged_contexts = merged(usage.contexts)
   usage.by_target(
-    usage.selectors.map(list => list.filter(it => merged_selectors.has(it.after))),
+    usage.selectors.map(list => list.filter(it => merged_selectors.has(it.selector.after))),
     merged_contexts,
   )
 }
 
-// Takes pairs of what something was and what it is, and returns what more than one thing became.
-fn merged<T: Key + Copy + Plain>(changes: [(T, T)]) -> Set<T> {
+// Returns what more than one thing became.
+fn merged<T: Key + Copy + Plain>(changes: [Change<T>]) -> Set<T> {
   var sources = Map<T, T>(), found = Set<T>()
-  for (before, after) in changes {
+  for Change { before, after } in changes {
     if sources.get_or_insert(after, before) != before { found.add(after) }
   }
 

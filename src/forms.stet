@@ -13,11 +13,17 @@ import ./tokens { Run, Tokens }
 // conditions and layers, which selectors that became one already share.
 pub type Form = Target
 
+// One form serves for all of a family's members.
+pub data FamilyForm { family: Text, form: Form }
+
+// What's left of a selector for one member, once the family's other members are set aside.
+pub data Cover { member: Text, form: Form }
+
 pub data Profile {
-  // For each family that the selector names and has no exclusion of, the family and its form.
-  forms: List<(Text, Form)> = [],
-  // For each member that it names, the member and what's left once the others are set aside.
-  covers: List<(Text, Form)> = [],
+  // One for each family that the selector names and has no exclusion of.
+  forms: List<FamilyForm> = [],
+  // One for each member that it names.
+  covers: List<Cover> = [],
 }
 
 pub type Profiler {
@@ -58,9 +64,9 @@ pub fn Profiler.profile(edit self, subject: Size, run: Run) -> Profile {
   var profile = Profile {}, skipped = @excluded.in_and_around(subject, run)
   for member in members {
     family: Text = @families.family_of(member)
-    profile.covers.push((member, @read(subject, parsed, :only(family, member))))
+    profile.covers.push(Cover { member, form: @read(subject, parsed, :only(family, member)) })
     if not skipped.has(family) {
-      profile.forms.push((family, @read(subject, parsed, :form(family))))
+      profile.forms.push(FamilyForm { family, form: @read(subject, parsed, :form(family)) })
       skipped.add(family)
     }
   }

@@ -25,8 +25,8 @@ fn profiles_in(css: Str, rows: [Rename]) -> List<Profile> {
 // The members whose form of `winner` is identical to `other`, once the rest are set aside.
 fn covered(winner: Str, other: Str) -> Text {
   found = profiles([winner, other])
-  identical = found[1].covers.filter(cover => found[0].forms.any(form => form.1 == cover.1))
-  identical.map(cover => cover.0).sorted().join("")
+  identical = found[1].covers.filter(cover => found[0].forms.any(it => it.form == cover.form))
+  identical.map(cover => cover.member).sorted().join("")
 }
 
 test covered {
@@ -57,7 +57,7 @@ test covered {
 }
 
 fn families_with_forms(preludes: Str) -> Text {
-  profiles([preludes])[0].forms.map(form => form.0).sorted().join(" ")
+  profiles([preludes])[0].forms.map(it => it.family).sorted().join(" ")
 }
 
 test families_with_forms {
@@ -78,8 +78,11 @@ test families_with_forms {
 fn terms_made(pattern: Str, separator: Str, size: Size, count: Size) -> Int {
   rows = List.filled_by(count, at => row("c{at}", "n{at / size}"))
   css = pattern.replace("%", rows.map(it => ".{it.old_name}").join(separator))
-  forms = profiles_in(css, rows).flat_map(profile => profile.forms + profile.covers)
-  ids = forms.flat_map(((_, form)) => [form.selector, form.context.scope])
+  forms = profiles_in(css, rows).flat_map(profile => {
+    profile.forms.map(it => it.form) + profile.covers.map(it => it.form)
+  })
+
+  ids = forms.flat_map(form => [form.selector, form.context.scope])
   ids.max() else panic("it names a member")
 }
 

@@ -2,7 +2,7 @@
 
 import ./cascade { Entry }
 import ./families { Families }
-import ./forms { Form, Profile, Profiler }
+import ./forms { Cover, FamilyForm, Profile, Profiler }
 import ./stylesheet { Rule }
 import ./terms { Id }
 import ./tokens { Tokens }
@@ -75,22 +75,24 @@ fn worth_judging(
   // Each is a scope and a selector, after the merge.
   var uneven = Set<(Id, Id)>()
   for subject in subjects {
-    for after, alike in usage.selectors[subject].group_by(listed => listed.after) {
+    for after, alike in usage.selectors[subject].group_by(listed => listed.selector.after) {
       profiles = alike.map(listed => profiler.profile(subject, listed.run))
       covered = Set.of(profiles.flat_map(profile => profile.covers))
-      leaves_one_out = profiles[0].forms.any(((family, form)) => {
-        families.members(family).any(member => not covered.has((member, form)))
+      leaves_one_out = profiles[0].forms.any(FamilyForm { family, form } => {
+        families.members(family).any(member => not covered.has(Cover { member, form }))
       })
 
       if leaves_one_out {
-        uneven.add((usage.contexts[subject].1.scope, after))
+        uneven.add((usage.contexts[subject].after.scope, after))
         for at, profile in take profiles { kept[alike[at].run.start] = profile }
       }
     }
   }
 
   List.filled_by(usage.rules.size, at => {
-    usage.selectors[at].filter(listed => uneven.has((usage.contexts[at].1.scope, listed.after)))
+    usage.selectors[at].filter(
+      listed => uneven.has((usage.contexts[at].after.scope, listed.selector.after))
+    )
   })
 }
 
@@ -129,8 +131,8 @@ fn in_order(members: Set<Text>) -> List<Text> {
 }
 
 // Returns the members whose forms of a selector aren't among those that are covered.
-fn left_out(selector: Profile, covered: Set<(Text, Form)>, families: Families) -> List<Text> {
-  selector.forms.flat_map(((family, form)) => {
-    families.members(family).filter(member => not covered.has((member, form)))
+fn left_out(selector: Profile, covered: Set<Cover>, families: Families) -> List<Text> {
+  selector.forms.flat_map(FamilyForm { family, form } => {
+    families.members(family).filter(member => not covered.has(Cover { member, form }))
   })
 }

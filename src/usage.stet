@@ -9,21 +9,26 @@ import ./terms { Id }
 import ./tokens { Run, Tokens }
 import ./values
 
-// One of a rule's own selectors, before and after the merge.
-pub data Listed { before: Id, after: Id, run: Run }
+// What something was before the merge, and what it is after.
+pub data Change<T> { before: T, after: T }
+
+// One of a rule's own selectors.
+pub data Listed { selector: Change<Id>, run: Run }
 
 // One selector that a rule's declarations apply to. `origin` is what it was before the merge.
 pub data Use { origin: Target, rule: Size, selector: Run }
 
-// Each list has an item for each rule. A pair of contexts is from before and after the merge.
-pub data Usage { rules: [Rule], contexts: List<(Context, Context)>, selectors: List<List<Listed>> }
+// Each list has an item for each rule.
+pub data Usage { rules: [Rule], contexts: List<Change<Context>>, selectors: List<List<Listed>> }
 
 pub fn Usage.new(rules: [Rule], renames: Table) -> Usage {
   before = identity.identify(rules, Table.empty())
   after = identity.identify(rules, renames)
   Usage {
     rules,
-    contexts: List.filled_by(rules.size, at => (before[at].context, after[at].context)),
+    contexts: List.filled_by(rules.size, at => {
+      Change { before: before[at].context, after: after[at].context }
+    }),
     selectors: List.filled_by(rules.size, at => listed_in(rules[at], before[at], after[at])),
   }
 }
@@ -33,7 +38,8 @@ fn listed_in(rule: Rule, before: Identity, after: Identity) -> List<Listed> {
   runs = rule.selector_runs()
   var listed = Map<Id, Listed>()
   for at, id in before.selectors {
-    _ = listed.get_or_insert(id, Listed { before: id, after: after.selectors[at], run: runs[at] })
+    selector = Change { before: id, after: after.selectors[at] }
+    _ = listed.get_or_insert(id, Listed { selector, run: runs[at] })
   }
 
   listed.values()
@@ -52,13 +58,13 @@ pub fn Usage.by_target(
     subject = rule.subject else continue
     if rule.declarations.is_empty() { continue }
 
-    (old_context, context) = @contexts[index]
-    is_whole = whole_contexts.has(context)
+    context = @contexts[index]
+    is_whole = whole_contexts.has(context.after)
     candidates = if is_whole { @selectors[subject][..] } else { chosen[subject][..] }
-    for listed in candidates {
-      origin = Target { context: old_context, selector: listed.before }
-      use = Use { origin, rule: index, selector: listed.run }
-      groups.get_or_insert(Target { context, selector: listed.after }, []).push(use)
+    for Listed { selector, run } in candidates {
+      origin = Target { context: context.before, selector: selector.before }
+      target = Target { context: context.after, selector: selector.after }
+      groups.get_or_insert(target, []).push(Use { origin, rule: index, selector: run })
     }
   }
 
