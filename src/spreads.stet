@@ -5,14 +5,17 @@ import ./families { Families }
 import ./forms { Cover, FamilyForm, Profile, Profiler }
 import ./stylesheet { Rule }
 import ./terms { Id }
-import ./tokens { Tokens }
-import ./usage { Listed, Usage, Use, comes_from, entries_by_longhand }
+import ./tokens { Run, Tokens }
+import ./usage { Usage, Use, comes_from, entries_by_longhand }
 
 // A declaration that wins something for one merged selector, and the members that gain it.
 pub data Spread { winner: Entry, members: List<Text> }
 
 // Each selector's Profile, by the index of its first token.
 type Profiles = Map<Size, Profile>
+
+// One of the `selector_runs` of the rule at `subject`.
+data Occurrence { subject: Size, run: Run }
 
 // There's at least one, and they're in the order of their bytes.
 pub spec fn are_sorted_names(members: [Text]) -> Bool {
@@ -42,14 +45,8 @@ pub fn find(
 
   if families.mentions.is_empty() { return [] }
 
-  var profiles = Profiles()
-  chosen = worth_judging(usage, families, edit profiler, edit profiles)
-  for subject, list in chosen {
-    for listed in list {
-      _ = profiles.get_or_insert_by(listed.run.start, () => profiler.profile(subject, listed.run))
-    }
-  }
-
+  profiles = worth_judging(usage, families, edit profiler)
+  chosen = usage.selectors.map(list => list.filter(listed => profiles.has(listed.run.start)))
   var spreads = List<Spread>()
   for _, group in usage.by_target(chosen, whole_contexts: Set()) {
     spreads.append(spreads_among(tokens, rules, group, profiles, families))
@@ -59,41 +56,68 @@ pub fn find(
   spreads
 }
 
-// Returns each rule's selectors that become one which could spread something. That leaves out those
-// that every rule writes for all members, as in `.a, .b`, so their blocks aren't gone through.
-// `kept` gets the profiles of those that leave a member out, which will be needed again.
-fn worth_judging(
-  usage: Usage,
-  families: Families,
-  edit profiler: Profiler,
-  edit kept: Profiles,
-) -> List<List<Listed>> {
+// Returns the profiles of the selectors that become one which could spread something. That leaves
+// out those that every rule writes for all members, as in `.a, .b`, so their blocks aren't gone
+// through.
+fn worth_judging(usage: Usage, families: Families, edit profiler: Profiler) -> Profiles {
+  var found = Profiles()
+  for _, alike in by_merged_selector(usage) {
+    for at, profile in take profiles_if_uneven(alike, families, edit profiler) {
+      found[alike[at].run.start] = profile
+    }
+  }
+
+  found
+}
+
+// Groups the selectors that have declarations by their scope and selector after the merge. In a
+// group, one subject's selectors come together, in the order of the text.
+fn by_merged_selector(usage: Usage) -> Map<(Id, Id), List<Occurrence>> {
   subjects = Set.of(usage.rules.filter_map(rule => {
     if rule.declarations.is_empty() { none } else { rule.subject }
   }))
 
-  // Each is a scope and a selector, after the merge.
-  var uneven = Set<(Id, Id)>()
+  var groups = Map<(Id, Id), List<Occurrence>>()
   for subject in subjects {
-    for after, alike in usage.selectors[subject].group_by(listed => listed.selector.after) {
-      profiles = alike.map(listed => profiler.profile(subject, listed.run))
-      covered = Set.of(profiles.flat_map(profile => profile.covers))
-      leaves_one_out = profiles[0].forms.any(FamilyForm { family, form } => {
-        families.members(family).any(member => not covered.has(Cover { member, form }))
-      })
-
-      if leaves_one_out {
-        uneven.add((usage.contexts[subject].after.scope, after))
-        for at, profile in take profiles { kept[alike[at].run.start] = profile }
-      }
+    scope = usage.contexts[subject].after.scope
+    for listed in usage.selectors[subject] {
+      key = (scope, listed.selector.after)
+      groups.get_or_insert(key, []).push(Occurrence { subject, run: listed.run })
     }
   }
 
-  List.filled_by(usage.rules.size, at => {
-    usage.selectors[at].filter(
-      listed => uneven.has((usage.contexts[at].after.scope, listed.selector.after))
-    )
-  })
+  groups
+}
+
+// Returns a Profile for each of `alike` if some rule's selectors leave a member out, and otherwise
+// nothing. A profile may be large, so none is kept until it's known to be needed.
+fn profiles_if_uneven(
+  alike: [Occurrence],
+  families: Families,
+  edit profiler: Profiler,
+) -> List<Profile> {
+  var start = 0
+  for in_rule in alike.chunks_by(it => it.subject) {
+    end = start + in_rule.size
+    own = profiles_of(in_rule, edit profiler)
+    covered = Set.of(own.flat_map(profile => profile.covers))
+
+    // They tie for each of the rule's declarations, and `cascade.judge` gives a tie to the first.
+    // So no other can be a winner's selector, and only a winner's forms are tried.
+    if not left_out(own[0], covered, families, at_most: 1).is_empty() {
+      return profiles_of(alike[..start], edit profiler)
+        + own
+        + profiles_of(alike[end..], edit profiler)
+    }
+
+    start = end
+  }
+
+  []
+}
+
+fn profiles_of(occurrences: [Occurrence], edit profiler: Profiler) -> List<Profile> {
+  occurrences.map(it => profiler.profile(it.subject, it.run))
 }
 
 // A shorthand may win several longhands, and a member gains it by any of them.
@@ -131,8 +155,19 @@ fn in_order(members: Set<Text>) -> List<Text> {
 }
 
 // Returns the members whose forms of a selector aren't among those that are covered.
-fn left_out(selector: Profile, covered: Set<Cover>, families: Families) -> List<Text> {
-  selector.forms.flat_map(FamilyForm { family, form } => {
-    families.members(family).filter(member => not covered.has(Cover { member, form }))
-  })
+fn left_out(
+  selector: Profile,
+  covered: Set<Cover>,
+  families: Families,
+  at_most: Size? = none,
+) -> List<Text> {
+  var found = List<Text>()
+  for FamilyForm { family, form } in selector.forms {
+    for member in families.members(family) {
+      if found.size == at_most { return found }
+      if not covered.has(Cover { member, form }) { found.push(member) }
+    }
+  }
+
+  found
 }
