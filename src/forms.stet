@@ -85,10 +85,9 @@ fn Profiler.alone(self, subject: Size, run: Run) -> Selectors? {
 
 fn Profiler.read(edit self, subject: Size, selector: Selectors?, reading: Reading) -> Form {
   outer = @nest_around(subject, reading)
-  @resolver.reading = reading
-  if selector is some(parsed) { return @resolver.target(parsed, outer) }
+  if selector is some(parsed) { return @resolver.target(parsed, outer, reading) }
 
-  (nest, root) = @resolver.enter(@rules[subject], subject, outer)
+  (nest, root) = @resolver.enter(@rules[subject], subject, outer, reading)
   Form { context: nest.context, selector: root[0] }
 }
 
@@ -112,8 +111,8 @@ fn Profiler.nest_around(edit self, subject: Size, reading: Reading) -> Nest {
   }
 
   for _, key in reverse pending {
-    @resolver.reading = key.1
-    nest = @resolver.enter(@rules[key.0], key.0, nest).0
+    (rule, rule_reading) = key
+    (nest, _) = @resolver.enter(@rules[rule], rule, nest, rule_reading)
     @nests[key] = nest
   }
 

@@ -3,7 +3,7 @@
 import ./renames { Table }
 import ./selectors { Selector, Selectors, Simple }
 import ./stylesheet { Rule }
-import ./terms { Id, Terms, impossible, nothing }
+import ./terms { Id, Term, Terms, impossible, nothing }
 
 // What the at-rules around a rule add up to. `conditions` is a set, since all have to hold.
 pub data Context { conditions: Id = nothing, layer: Id = nothing, scope: Id = nothing }
@@ -38,10 +38,17 @@ pub type Reading =
   | form(family: Text)                // Every class of the family is the member.
   | only(family: Text, member: Text)  // Alternatives that need another member are set aside.
 
-pub type Resolver { renames: read Table, terms: Terms, pub reading: Reading }
+pub type Resolver { renames: read Table, terms: Terms }
 
-pub fn Resolver.new(renames: Table) -> Resolver {
-  Resolver { renames, terms: Terms(), reading: :merged }
+pub fn Resolver.new(renames: Table) -> Resolver { Resolver { renames, terms: Terms() } }
+
+// What the classes, the `&`s and the pseudo-classes' arguments stand for in one rule's selectors.
+// `arguments` has an item for each of their lists.
+data Bindings {
+  renames: read Table,
+  reading: read Reading,
+  parent: Choice?,
+  arguments: List<Argument>,
 }
 
 // Returns an Identity for each rule. Ids from different calls can't be compared.
@@ -49,7 +56,7 @@ pub fn identify(rules: [Rule], renames: Table) -> List<Identity> {
   var resolver = Resolver(renames), identities = List<Identity>(), nests = List<Nest>()
   for index, rule in rules {
     outer = rule.parent.map(at => nests[at]) else Nest.top_level()
-    (nest, selectors) = resolver.enter(rule, index, outer)
+    (nest, selectors) = resolver.enter(rule, index, outer, :merged)
     nests.push(nest)
     identities.push(Identity { context: nest.context, selectors })
   }
@@ -58,21 +65,27 @@ pub fn identify(rules: [Rule], renames: Table) -> List<Identity> {
 }
 
 // Returns what a rule hands down, and the selectors of its Identity.
-pub fn Resolver.enter(edit self, rule: Rule, index: Size, outer: Nest) -> (Nest, List<Id>) {
-  context = @context_inside(rule, index, outer.context, outer.parent)
+pub fn Resolver.enter(
+  edit self,
+  rule: Rule,
+  index: Size,
+  outer: Nest,
+  reading: Reading,
+) -> (Nest, List<Id>) {
+  context = @context_inside(rule, index, outer.context, outer.parent, reading)
   match rule.prelude {
     :style(parsed) => {
-      selectors = @resolve(parsed, outer.parent)
+      selectors = @resolve(parsed, outer.parent, reading)
       (Nest { context, parent: @choice(parsed.lists[0], selectors) }, selectors)
     }
-    :scope(_, _) => (Nest { context, parent: @scope_root() }, [@compound([:parent], [], none)])
+    :scope(_, _) => (Nest { context, parent: @scope_root() }, [@lone(:word("&"))])
     :condition(_) | :layer(_) | :anonymous_layer => (Nest { context, parent: outer.parent }, [])
   }
 }
 
 // `parsed` has just one selector.
-pub fn Resolver.target(edit self, parsed: Selectors, outer: Nest) -> Target {
-  Target { context: outer.context, selector: @resolve(parsed, outer.parent)[0] }
+pub fn Resolver.target(edit self, parsed: Selectors, outer: Nest, reading: Reading) -> Target {
+  Target { context: outer.context, selector: @resolve(parsed, outer.parent, reading)[0] }
 }
 
 fn Resolver.context_inside(
@@ -81,6 +94,7 @@ fn Resolver.context_inside(
   index: Size,
   outer: Context,
   parent: Choice?,
+  reading: Reading,
 ) -> Context {
   var context = outer
   match rule.prelude {
@@ -94,9 +108,9 @@ fn Resolver.context_inside(
     }
     :anonymous_layer => context.layer = @terms.id(:anonymous_layer(index))
     :scope(root, limit) => {
-      roots = @boundary(root, parent) else parent?.selectors else nothing
+      roots = @boundary(root, parent, reading) else parent?.selectors else nothing
       scope_root = @scope_root()
-      limits = @boundary(limit, scope_root) else nothing
+      limits = @boundary(limit, scope_root, reading) else nothing
       context.scope = @terms.id(:scope(outer.scope, roots, limits))
     }
   }
@@ -104,22 +118,22 @@ fn Resolver.context_inside(
   context
 }
 
-fn Resolver.boundary(edit self, list: Selectors?, parent: Choice?) -> Id? {
+fn Resolver.boundary(edit self, list: Selectors?, parent: Choice?, reading: Reading) -> Id? {
   parsed = try list
-  ids = @resolve(parsed, parent)
+  ids = @resolve(parsed, parent, reading)
   @choice(parsed.lists[0], ids).selectors
 }
 
 // Inside a scope, `&` is its root, and not the rule around it.
 fn Resolver.scope_root(edit self) -> Choice {
-  root = @compound([:parent], [], none)
+  root = @lone(:word("&"))
   Choice { selectors: @terms.list_of([root]), only: root, is_scope_root: true }
 }
 
-// What's on the left of a relative selector in `:has()`. It's one element, so it can't be `*`.
-fn Resolver.anchor(edit self) -> Id {
-  anchor = @terms.id(:anchor)
-  @terms.bag_with(nothing, [anchor])
+// Returns the selector that asks just one thing of an element.
+fn Resolver.lone(edit self, term: Term) -> Id {
+  id = @terms.id(term)
+  @terms.bag_with(nothing, [id])
 }
 
 // `ids` are those of the selectors in `list`. Neither `&` nor `:is(…)` matches a pseudo-element, so
@@ -133,40 +147,36 @@ fn Resolver.choice(edit self, list: [Selector], ids: [Id]) -> Choice {
 }
 
 // Resolves a rule's selectors, from the innermost argument outward.
-fn Resolver.resolve(edit self, parsed: Selectors, parent: Choice?) -> List<Id> {
-  var arguments = List.filled(parsed.lists.size, Argument {})
+fn Resolver.resolve(edit self, parsed: Selectors, parent: Choice?, reading: Reading) -> List<Id> {
+  arguments = List.filled(parsed.lists.size, Argument {})
+  var bindings = Bindings { renames: @renames, reading, parent, arguments }
   for at in reverse 1..parsed.lists.size {
     list = parsed.lists[at]
     ids = list.map(selector => {
-      start = if selector.is_relative { @anchor() } else { none }
-      @selector(selector, start, arguments, parent)
+      // What's on the left of a relative selector in `:has()` is one element, so it can't be `*`.
+      start = if selector.is_relative { @lone(:anchor) } else { none }
+      @selector(selector, start, bindings)
     })
 
-    has_parent = list.any(selector => mentions_parent(selector, arguments, parent))
-    arguments[at] = Argument { choice: @choice(list, ids), mentions_parent: has_parent }
+    mentions_parent = list.any(selector => bindings.mentions_parent(selector))
+    bindings.arguments[at] = Argument { choice: @choice(list, ids), mentions_parent }
   }
 
   parsed.lists[0].map(selector => {
     implies_parent = selector.is_relative
       and (selector.compounds[0].combinator != :descendant
-        or not mentions_parent(selector, arguments, parent))
-    start = if implies_parent { @compound([:parent], [], parent) } else { none }
-    @selector(selector, start, arguments, parent)
+        or not bindings.mentions_parent(selector))
+    start = if implies_parent { @compound([:parent], bindings) } else { none }
+    @selector(selector, start, bindings)
   })
 }
 
 // A selector is the bag of all that it asks of its last element. That's the last compound's simple
 // selectors, and its relation to what's on the left. `start` is on the left of a relative selector.
-fn Resolver.selector(
-  edit self,
-  selector: Selector,
-  start: Id?,
-  arguments: [Argument],
-  parent: Choice?,
-) -> Id {
+fn Resolver.selector(edit self, selector: Selector, start: Id?, bindings: Bindings) -> Id {
   var done = start
   for compound in selector.compounds {
-    var parts = @compound(compound.simples, arguments, parent)
+    var parts = @compound(compound.simples, bindings)
     if parts == impossible or done == impossible { return impossible }
     if done is some(left) {
       relation = @terms.id(:relation(compound.combinator, left))
@@ -179,14 +189,14 @@ fn Resolver.selector(
   done else panic("a selector has at least one compound")
 }
 
-fn Resolver.compound(edit self, simples: [Simple], arguments: [Argument], parent: Choice?) -> Id {
+fn Resolver.compound(edit self, simples: [Simple], bindings: Bindings) -> Id {
   var written_out = nothing, others = List<Id>()
   for simple in simples {
-    if only_selector(simple, arguments, parent) is some(parts)
+    if bindings.only_selector(simple) is some(parts)
         and min(@terms.size(parts), @terms.size(written_out)) <= max_joined_parts {
       written_out = @terms.sum(written_out, parts)
     } else {
-      id = @simple(simple, arguments, parent)
+      id = @terms.id(bindings.term(simple))
       if id == impossible { return impossible }
       others.push(id)
     }
@@ -195,26 +205,29 @@ fn Resolver.compound(edit self, simples: [Simple], arguments: [Argument], parent
   @terms.bag_with(written_out, others)
 }
 
-fn only_selector(simple: Simple, arguments: [Argument], parent: Choice?) -> Id? {
+// Returns the one selector that `simple` stands for, if it can be written out in its place.
+fn Bindings.only_selector(self, simple: Simple) -> Id? {
   match simple {
-    :parent => parent?.only
-    :with_list(name, list) if name == ":is" => arguments[list].choice.only
+    :parent => @parent?.only
+    :with_list(name, list) if name == ":is" => @arguments[list].choice.only
     :class(_) | :with_list(_, _) | :other(_) => none
   }
 }
 
-fn Resolver.simple(edit self, simple: Simple, arguments: [Argument], parent: Choice?) -> Id {
-  term: terms.Term = match simple {
+fn Bindings.term(self, simple: Simple) -> Term {
+  match simple {
     :class(name) => @class(name)
-    :parent => if parent is some(outer) { :with_list(":is", outer.selectors) } else { :word("&") }
-    :with_list(name, list) => :with_list(name, arguments[list].choice.selectors)
+    :parent => if @parent is some(outer) { with_list(":is", outer) } else { :word("&") }
+    :with_list(name, list) => with_list(name, @arguments[list].choice)
     :other(text) => :word(text)
   }
-
-  if term is :with_list(_, list) and list == impossible { impossible } else { @terms.id(term) }
 }
 
-fn Resolver.class(self, name: Str) -> terms.Term {
+fn with_list(name: Str, choice: Choice) -> Term {
+  if choice.selectors == impossible { :impossible } else { :with_list(name, choice.selectors) }
+}
+
+fn Bindings.class(self, name: Str) -> Term {
   new_name = @renames.new_name(name) else name
   match @reading {
     :merged => :class(new_name)
@@ -225,11 +238,11 @@ fn Resolver.class(self, name: Str) -> terms.Term {
 }
 
 // If the parent is a scope's root, `:scope` names it too, though it's more specific than `&`.
-fn mentions_parent(selector: Selector, arguments: [Argument], parent: Choice?) -> Bool {
+fn Bindings.mentions_parent(self, selector: Selector) -> Bool {
   selector.compounds.any(compound => compound.simples.any(simple => match simple {
     :parent => true
-    :with_list(_, list) => arguments[list].mentions_parent
-    :other(text) => text == ":scope" and parent?.is_scope_root == true
+    :with_list(_, list) => @arguments[list].mentions_parent
+    :other(text) => text == ":scope" and @parent?.is_scope_root == true
     :class(_) => false
   }))
 }
