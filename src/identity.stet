@@ -16,7 +16,7 @@ pub data Identity { context: Context, selectors: List<Id> }
 
 // A selector list, as `&` or a pseudo-class's argument stands for it. If its selectors are all the
 // same, `:is(…)` of them is just that one, which lets `.a { &:hover {} }` meet `.a:hover {}`.
-data Choice { selectors: Id = nothing, only: Id? = none, is_scope_root: Bool = false }
+data Choice { selectors: Id = nothing, only: Id? = none }
 
 // A selector list in a pseudo-class's parentheses.
 data Argument { choice: Choice = Choice {}, mentions_parent: Bool = false }
@@ -25,10 +25,17 @@ data Argument { choice: Choice = Choice {}, mentions_parent: Bool = false }
 // more parts than this, which no real ones do, the second stays in its `:is(…)`.
 const max_joined_parts = 64
 
-// What a rule hands down to those inside it. `parent` is what their `&` stands for.
-pub type Nest { pub readonly context: Context, parent: Choice? }
+// What `&` stands for. Inside a scope, that's its root, and not the rule around it.
+type Parent = top_level | style_rule(Choice) | scope_root(Choice)
 
-pub fn Nest.top_level() -> Nest { Nest { context: Context {}, parent: none } }
+fn Parent.choice(self) -> Choice? {
+  if self is :style_rule(choice) | :scope_root(choice) { choice } else { none }
+}
+
+// What a rule hands down to those inside it.
+pub type Nest { pub readonly context: Context, parent: Parent }
+
+pub fn Nest.top_level() -> Nest { Nest { context: Context {}, parent: :top_level } }
 
 // How to read classes. The last two leave other families as written, and give the same Id for any
 // member of theirs, so that one form serves for all of its members.
@@ -47,7 +54,7 @@ pub fn Resolver.new(renames: Table) -> Resolver { Resolver { renames, terms: Ter
 data Bindings {
   renames: read Table,
   reading: read Reading,
-  parent: Choice?,
+  parent: Parent,
   arguments: List<Argument>,
 }
 
@@ -72,15 +79,35 @@ pub fn Resolver.enter(
   outer: Nest,
   reading: Reading,
 ) -> (Nest, List<Id>) {
-  context = @context_inside(rule, index, outer.context, outer.parent, reading)
+  var nest = outer, selectors = List<Id>()
   match rule.prelude {
     :style(parsed) => {
       selectors = @resolve(parsed, outer.parent, reading)
-      (Nest { context, parent: @choice(parsed.lists[0], selectors) }, selectors)
+      nest.parent = :style_rule(@choice(parsed.lists[0], selectors))
     }
-    :scope(_, _) => (Nest { context, parent: @scope_root() }, [@lone(:word("&"))])
-    :condition(_) | :layer(_) | :anonymous_layer => (Nest { context, parent: outer.parent }, [])
+    :scope(root_list, limit_list) => {
+      root = @lone(:ampersand)
+      selectors.push(root)
+      nest.parent = :scope_root(Choice { selectors: @terms.list_of([root]), only: root })
+      roots = @boundary(root_list, outer.parent, reading)
+        else outer.parent.choice()?.selectors
+        else nothing
+      limits = @boundary(limit_list, nest.parent, reading) else nothing
+      nest.context.scope = @terms.id(:scope(outer.context.scope, roots, limits))
+    }
+    :condition(text) => {
+      condition = @terms.id(:word(text))
+      nest.context.conditions = @terms.set_with(outer.context.conditions, condition)
+    }
+    :layer(names) => {
+      for name in names {
+        nest.context.layer = @terms.id(:layer(nest.context.layer, name))
+      }
+    }
+    :anonymous_layer => nest.context.layer = @terms.id(:anonymous_layer(index))
   }
+
+  (nest, selectors)
 }
 
 // `parsed` has just one selector.
@@ -88,46 +115,10 @@ pub fn Resolver.target(edit self, parsed: Selectors, outer: Nest, reading: Readi
   Target { context: outer.context, selector: @resolve(parsed, outer.parent, reading)[0] }
 }
 
-fn Resolver.context_inside(
-  edit self,
-  rule: Rule,
-  index: Size,
-  outer: Context,
-  parent: Choice?,
-  reading: Reading,
-) -> Context {
-  var context = outer
-  match rule.prelude {
-    :style(_) => {}
-    :condition(text) => {
-      condition = @terms.id(:word(text))
-      context.conditions = @terms.set_with(outer.conditions, condition)
-    }
-    :layer(names) => {
-      for name in names { context.layer = @terms.id(:layer(context.layer, name)) }
-    }
-    :anonymous_layer => context.layer = @terms.id(:anonymous_layer(index))
-    :scope(root, limit) => {
-      roots = @boundary(root, parent, reading) else parent?.selectors else nothing
-      scope_root = @scope_root()
-      limits = @boundary(limit, scope_root, reading) else nothing
-      context.scope = @terms.id(:scope(outer.scope, roots, limits))
-    }
-  }
-
-  context
-}
-
-fn Resolver.boundary(edit self, list: Selectors?, parent: Choice?, reading: Reading) -> Id? {
+fn Resolver.boundary(edit self, list: Selectors?, parent: Parent, reading: Reading) -> Id? {
   parsed = try list
   ids = @resolve(parsed, parent, reading)
   @choice(parsed.lists[0], ids).selectors
-}
-
-// Inside a scope, `&` is its root, and not the rule around it.
-fn Resolver.scope_root(edit self) -> Choice {
-  root = @lone(:word("&"))
-  Choice { selectors: @terms.list_of([root]), only: root, is_scope_root: true }
 }
 
 // Returns the selector that asks just one thing of an element.
@@ -147,7 +138,7 @@ fn Resolver.choice(edit self, list: [Selector], ids: [Id]) -> Choice {
 }
 
 // Resolves a rule's selectors, from the innermost argument outward.
-fn Resolver.resolve(edit self, parsed: Selectors, parent: Choice?, reading: Reading) -> List<Id> {
+fn Resolver.resolve(edit self, parsed: Selectors, parent: Parent, reading: Reading) -> List<Id> {
   arguments = List.filled(parsed.lists.size, Argument {})
   var bindings = Bindings { renames: @renames, reading, parent, arguments }
   for at in reverse 1..parsed.lists.size {
@@ -208,16 +199,17 @@ fn Resolver.compound(edit self, simples: [Simple], bindings: Bindings) -> Id {
 // Returns the one selector that `simple` stands for, if it can be written out in its place.
 fn Bindings.only_selector(self, simple: Simple) -> Id? {
   match simple {
-    :parent => @parent?.only
+    :parent => @parent.choice()?.only
     :with_list(name, list) if name == ":is" => @arguments[list].choice.only
-    :class(_) | :with_list(_, _) | :other(_) => none
+    :class(_) | :scope | :with_list(_, _) | :other(_) => none
   }
 }
 
 fn Bindings.term(self, simple: Simple) -> Term {
   match simple {
     :class(name) => @class(name)
-    :parent => if @parent is some(outer) { with_list(":is", outer) } else { :word("&") }
+    :parent => if @parent.choice() is some(outer) { with_list(":is", outer) } else { :ampersand }
+    :scope => :word(":scope")
     :with_list(name, list) => with_list(name, @arguments[list].choice)
     :other(text) => :word(text)
   }
@@ -241,8 +233,8 @@ fn Bindings.class(self, name: Str) -> Term {
 fn Bindings.mentions_parent(self, selector: Selector) -> Bool {
   selector.compounds.any(compound => compound.simples.any(simple => match simple {
     :parent => true
+    :scope => @parent is :scope_root(_)
     :with_list(_, list) => @arguments[list].mentions_parent
-    :other(text) => text == ":scope" and @parent?.is_scope_root == true
-    :class(_) => false
+    :class(_) | :other(_) => false
   }))
 }

@@ -9,6 +9,7 @@ import ./tokens { Kind, Run, Tokens, group_end }
 pub type Simple =
   | class(Text)
   | parent  // `&`
+  | scope  // `:scope`
   | with_list(name: Text, list: Size)  // Such as `:not(…)`. It has an index in Selectors.lists.
   | other(Text)  // In a spelling that's the same for all the ways to write it.
 
@@ -220,7 +221,8 @@ fn Parser.pseudo(edit self, colons: Str) -> Simple {
 
   at = @advance()
   name = colons + names.escape(names.fold_case(@tokens.meaning(at)))
-  argument = argument_of(@tokens, at) else return :other(name)
+  argument = argument_of(@tokens, at)
+    else return if name == ":scope" { :scope } else { :other(name) }
   inside = @tokens.inside(at) else fail Invalid {}
   match argument {
     :selectors => @with_list(name, inside, is_relative: false)

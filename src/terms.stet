@@ -25,7 +25,8 @@ pub type Term =
   | class(Text)
   | member(family: Text)
   | word(Text)
-  | anchor  // The element that a `:has()` is asked of.
+  | ampersand  // An `&` that stands for one element: a scope's root, or the document's.
+  | anchor     // The element that a `:has()` is asked of.
   | with_list(name: Text, selectors: Id)
   | relation(Combinator, left: Id)
   | layer(outer: Id, name: Text)
