@@ -3,10 +3,11 @@
 import ./renames { Table }
 import ./selectors { Selector, Selectors, Simple }
 import ./stylesheet { Rule }
-import ./terms { Id, Term, Terms, impossible, nothing }
+import ./terms { Id, Term, Terms, absent, empty_bag, impossible }
 
-// What the at-rules around a rule add up to. `conditions` is a set, since all have to hold.
-pub data Context { conditions: Id = nothing, layer: Id = nothing, scope: Id = nothing }
+// What the at-rules around a rule add up to. All conditions have to hold, so they're a bag that has
+// each just once.
+pub data Context { conditions: Id = empty_bag, layer: Id = absent, scope: Id = absent }
 
 // Two selectors are identical, and under the same conditions, if they have the same Target.
 pub data Target { context: Context, selector: Id }
@@ -16,10 +17,13 @@ pub data Identity { context: Context, selectors: List<Id> }
 
 // A selector list, as `&` or a pseudo-class's argument stands for it. If its selectors are all the
 // same, `:is(…)` of them is just that one, which lets `.a { &:hover {} }` meet `.a:hover {}`.
-data Choice { selectors: Id = nothing, only: Id? = none }
+data Choice { selectors: Id, only: Id? }
+
+// A list that matches no element.
+const no_choice = Choice { selectors: impossible, only: none }
 
 // A selector list in a pseudo-class's parentheses.
-data Argument { choice: Choice = Choice {}, mentions_parent: Bool = false }
+data Argument { choice: Choice = no_choice, mentions_parent: Bool = false }
 
 // Nested `&&` rules double a selector at each level. So if two selectors for one element both have
 // more parts than this, which no real ones do, the second stays in its `:is(…)`.
@@ -88,16 +92,15 @@ pub fn Resolver.enter(
     :scope(root_list, limit_list) => {
       root = @lone(:ampersand)
       selectors.push(root)
-      nest.parent = :scope_root(Choice { selectors: @terms.list_of([root]), only: root })
-      roots = @boundary(root_list, outer.parent, reading)
-        else outer.parent.choice()?.selectors
-        else nothing
-      limits = @boundary(limit_list, nest.parent, reading) else nothing
+      nest.parent = :scope_root(Choice { selectors: @terms.set_of([root]), only: root })
+      implied_roots = outer.parent.choice()?.selectors else absent
+      roots = @boundary(root_list, outer.parent, reading) else implied_roots
+      limits = @boundary(limit_list, nest.parent, reading) else absent
       nest.context.scope = @terms.id(:scope(outer.context.scope, roots, limits))
     }
     :condition(text) => {
       condition = @terms.id(:word(text))
-      nest.context.conditions = @terms.set_with(outer.context.conditions, condition)
+      nest.context.conditions = @terms.bag_with_unique(outer.context.conditions, condition)
     }
     :layer(names) => {
       for name in names {
@@ -124,17 +127,17 @@ fn Resolver.boundary(edit self, list: Selectors?, parent: Parent, reading: Readi
 // Returns the selector that asks just one thing of an element.
 fn Resolver.lone(edit self, term: Term) -> Id {
   id = @terms.id(term)
-  @terms.bag_with(nothing, [id])
+  @terms.bag_with(empty_bag, [id])
 }
 
 // `ids` are those of the selectors in `list`. Neither `&` nor `:is(…)` matches a pseudo-element, so
 // one can't be written out in their place.
 fn Resolver.choice(edit self, list: [Selector], ids: [Id]) -> Choice {
-  first = ids.find_where(id => id != impossible) else return Choice { selectors: impossible }
+  first = ids.find_where(id => id != impossible) else return no_choice
   possible = ids.filter(id => id != impossible)
   is_element = list[first].compounds.last()?.combinator != :pseudo_element
   only = if is_element and possible.all(id => id == ids[first]) { ids[first] } else { none }
-  Choice { selectors: @terms.list_of(possible), only }
+  Choice { selectors: @terms.set_of(possible), only }
 }
 
 // Resolves a rule's selectors, from the innermost argument outward.
@@ -181,7 +184,7 @@ fn Resolver.selector(edit self, selector: Selector, start: Id?, bindings: Bindin
 }
 
 fn Resolver.compound(edit self, simples: [Simple], bindings: Bindings) -> Id {
-  var written_out = nothing, others = List<Id>()
+  var written_out = empty_bag, others = List<Id>()
   for simple in simples {
     if bindings.only_selector(simple) is some(parts)
         and min(@terms.size(parts), @terms.size(written_out)) <= max_joined_parts {

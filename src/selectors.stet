@@ -221,8 +221,9 @@ fn Parser.pseudo(edit self, colons: Str) -> Simple {
 
   at = @advance()
   name = colons + names.escape(names.fold_case(@tokens.meaning(at)))
-  argument = argument_of(@tokens, at)
-    else return if name == ":scope" { :scope } else { :other(name) }
+  if name == ":scope" and @tokens.items[at].kind == :name { return :scope }
+
+  argument = argument_of(@tokens, at) else return :other(name)
   inside = @tokens.inside(at) else fail Invalid {}
   match argument {
     :selectors => @with_list(name, inside, is_relative: false)

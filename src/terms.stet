@@ -1,27 +1,39 @@
 // Numbers selectors, conditions and their parts, so that equal ones get the same Id. A term refers
 // to its parts by their Ids, so a nested rule doesn't copy all that's around it.
+//
+// There are two kinds of collection. A bag may repeat an item, and is cheap to add to. A set has no
+// repeats and is cheaper to make, but nothing can be added to it.
 
 import ./selectors { Combinator }
 
 pub type Id = Size
 
-// Any two Ids differ in one of their first this many bits.
+// A Size is at most 2^56, which takes 57 bits. So any two Ids differ in one of these.
 const id_bits = 57
 
+// A set is kept in pieces, each for a range of this many Ids. One that differs from another in an
+// item costs one new piece and a new list of pieces. Those two are about as long as each other at
+// 256 * 256 Ids, which is a very long list of selectors. Any other size gives the same answers.
 const ids_per_piece = 256
 
-// The empty bag. As a selector it's `*`, which asks nothing of an element.
-pub const nothing: Id = 0
+// As a selector it's `*`, which asks nothing of an element.
+pub const empty_bag: Id = 0
 
 // A selector that matches no element.
 pub const impossible: Id = 1
 
+// No layer or scope, or a scope's root or limit that isn't given. An optional Id would say the
+// same, but each rule has several of these, and a large stylesheet would take a tenth more memory.
+pub const absent: Id = 2
+
 pub type Term =
-  | empty
+  | empty_bag
   | impossible
+  | absent
   | copies(item: Id, count: Size)           // A bag whose items are all the same.
   | split(zeros: Id, ones: Id, size: Size)  // Any other bag, divided by one bit of its items' Ids.
-  | list(List<Id>)                          // Its items are in order, with no repeats.
+  | set(pieces: List<Id>)                   // In the order of their ranges.
+  | piece(items: List<Id>)                  // A set's items in one range, in order.
   | class(Text)
   | member(family: Text)
   | word(Text)
@@ -36,7 +48,8 @@ pub type Term =
 pub type Terms { ids: Map<Term, Id> }
 
 pub fn Terms.new() -> Terms {
-  Terms { ids: Map.of_pairs([(Term.empty, nothing), (Term.impossible, impossible)]) }
+  reserved = [(Term.empty_bag, empty_bag), (Term.impossible, impossible), (Term.absent, absent)]
+  Terms { ids: Map.of_pairs(reserved) }
 }
 
 pub fn Terms.id(edit self, term: Term) -> Id {
@@ -58,7 +71,7 @@ fn Terms.bag_of(edit self, edit items: [Id], bit: Size = 0) -> Id {
   require bit <= id_bits
   decreases id_bits - bit
 
-  first = items.first() else return nothing
+  first = items.first() else return empty_bag
   if items.all(item => item == first) { return @id(:copies(first, items.size)) }
 
   var middle = 0
@@ -72,19 +85,17 @@ fn Terms.bag_of(edit self, edit items: [Id], bit: Size = 0) -> Id {
   @id(:split(zeros, ones, items.size))
 }
 
-// Returns one Id for the same items, in any order and however often they repeat. That's cheaper
-// than a bag, but nothing can be added to it. Lists that differ in a few items share their other
-// pieces.
-pub fn Terms.list_of(edit self, items: [Id]) -> Id {
-  var distinct = items.sorted()
-  distinct.dedup()
-  pieces = distinct.chunks_by(item => item / ids_per_piece).map(piece => @id(:list(piece)))
-  @id(:list(pieces))
+// Returns one Id for the same items, in any order and however often they repeat.
+pub fn Terms.set_of(edit self, take items: List<Id>) -> Id {
+  items.sort()
+  items.dedup()
+  pieces = items.chunks_by(item => item / ids_per_piece).map(piece => @id(:piece(piece)))
+  @id(:set(pieces))
 }
 
-// Returns `set` if it has `item`, and otherwise the bag that has that too.
-pub fn Terms.set_with(edit self, set: Id, item: Id) -> Id {
-  if @has(set, item) { set } else { @bag_with(set, [item]) }
+// Adds `item` unless the bag has it already.
+pub fn Terms.bag_with_unique(edit self, bag: Id, item: Id) -> Id {
+  if @has(bag, item) { bag } else { @bag_with(bag, [item]) }
 }
 
 pub fn Terms.size(self, bag: Id) -> Size {
@@ -99,8 +110,8 @@ pub fn Terms.sum(edit self, first: Id, second: Id, bit: Size = 0) -> Id {
   require bit <= id_bits
   decreases id_bits - bit
 
-  if first == nothing { return second }
-  if second == nothing { return first }
+  if first == empty_bag { return second }
+  if second == empty_bag { return first }
   if @ids.key_at(first) is :copies(item, count)
       and @ids.key_at(second) is :copies(other, other_count)
       and item == other {
@@ -116,7 +127,7 @@ pub fn Terms.sum(edit self, first: Id, second: Id, bit: Size = 0) -> Id {
 fn Terms.halves(self, bag: Id, bit: Size) -> (Id, Id) {
   match @ids.key_at(bag) {
     :split(zeros, ones, _) => (zeros, ones)
-    :copies(item, _) => if has_bit(item, bit) { (nothing, bag) } else { (bag, nothing) }
+    :copies(item, _) => if has_bit(item, bit) { (empty_bag, bag) } else { (bag, empty_bag) }
     else => panic("it's a bag, and isn't empty")
   }
 }

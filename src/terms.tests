@@ -2,7 +2,7 @@ type Item = Int where 0 <= it < 40
 type Items = List<Item> where it.size <= 12
 
 fn bag_of(edit terms: Terms, items: [Item]) -> Id {
-  terms.bag_with(nothing, items.map(item => Id(item)))
+  terms.bag_with(empty_bag, items.map(item => Id(item)))
 }
 
 test "bags are equal just if they have the same items, as often" (first: Items, second: Items) {
@@ -17,21 +17,21 @@ test "bags are equal just if they have the same items, as often" (first: Items, 
   }
 }
 
-test "a set is the bag that has each item once" (items: Items) {
-  var terms = Terms(), set = nothing
-  for item in items { set = terms.set_with(set, item) }
-  expect set == bag_of(edit terms, Set.of(items).keys().sorted())
+test "adding only the items that are new gives the bag that has each once" (items: Items) {
+  var terms = Terms(), bag = empty_bag
+  for item in items { bag = terms.bag_with_unique(bag, item) }
+  expect bag == bag_of(edit terms, Set.of(items).keys().sorted())
 }
 
-test "lists are equal just if they have the same items" (first: Items, second: Items) {
+test "sets are equal just if they have the same items" (first: Items, second: Items) {
   // The wider spacings put the items in several pieces.
   spacing = each(1, 64, 300)
   (ids, others) = (first.map(it => Id(it * spacing)), second.map(it => Id(it * spacing)))
   var terms = Terms()
-  list = terms.list_of(ids)
-  expect (list == terms.list_of(others)) == (Set.of(ids) == Set.of(others))
+  set = terms.set_of(ids)
+  expect (set == terms.set_of(others)) == (Set.of(ids) == Set.of(others))
   for at, id in ids {
-    expect terms.list_of(ids[at..] + ids) == list
-    expect terms.list_of(ids.filter(other => other != id)) != list
+    expect terms.set_of(ids[at..] + ids) == set
+    expect terms.set_of(ids.filter(other => other != id)) != set
   }
 }
