@@ -2,7 +2,6 @@
 
 import ./families { Families, Mention }
 import ./locations { Location, Locator }
-import ./names
 import ./outline
 import ./stylesheet { Rule }
 import ./surroundings { Surroundings }
@@ -110,7 +109,7 @@ fn barrier_at(tokens: Tokens, at: Size) -> Barrier? {
   claim (result is not none) == outline.opens_exclusion(tokens, at)
 
   match tokens.items[at].kind {
-    :function if names.without_vendor(tokens.meaning(at).lower_ascii()) == "not" => :negation
+    :function if tokens.function_name(at) == "not" => :negation
     :mark('(') if at > 0 and tokens.is_word(at - 1, "to") => :limit
     else => none
   }

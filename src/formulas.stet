@@ -1,5 +1,6 @@
 // Reads the An+B formula in `:nth-child()` and the like, as CSS Syntax Level 3 defines it.
 
+import ./numbers { canonical_integer }
 import ./spelling
 import ./tokens { Run, Tokens }
 
@@ -17,23 +18,13 @@ pub fn canonical(tokens: Tokens, run: Run) -> Text? {
   }
 
   (before_n, after_n) = text.cut('n')
-  rest = after_n else return "+0n{try integer(text)}"
-  step = try integer(if before_n is "" | "-" { before_n + "1" } else { before_n })
+  rest = after_n else return "+0n{try canonical_integer(text)}"
+  step = try canonical_integer(if before_n is "" | "-" { before_n + "1" } else { before_n })
   "{step}n{try offset(rest.trim())}"
 }
 
 // What follows the `n` needs a sign, which may stand apart from its digits.
 fn offset(text: Str) -> Text? {
   if text.is_empty() { return "+0" }
-  if text[0] is '+' | '-' { integer(text[..1] + text[1..].trim()) } else { none }
-}
-
-// Spells an integer of any size with a sign, and without leading zeros.
-fn integer(text: Str) -> Text? {
-  digits = text.strip_prefix("-") else text.trim_prefix("+")
-  if digits.is_empty() or not digits.bytes.all(byte => byte.is_digit()) { return none }
-
-  magnitude = digits.trim_start_chars("0")
-  if magnitude.is_empty() { return "+0" }
-  "{if text[0] == '-' { "-" } else { "+" }}{magnitude}"
+  if text[0] is '+' | '-' { canonical_integer(text[..1] + text[1..].trim()) } else { none }
 }

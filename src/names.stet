@@ -131,3 +131,6 @@ pub fn without_vendor(name: Str) -> Str {
   (vendor, rest) = (name.strip_prefix("-") else return name).cut('-')
   if vendor.is_empty() { name } else { rest else name }
 }
+
+// Returns the words of a text, which has whitespace between them.
+pub fn set_of(words: Str) -> Set<Text> { Set.of(words.words().map(word => "{word}")) }

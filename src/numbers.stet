@@ -23,7 +23,20 @@ pub fn canonical(written: Str) -> Text {
 }
 
 // To CSS, a number with a point or an exponent isn't an integer, even if it's whole.
-pub fn is_integer(written: Str) -> Bool { unsigned(written).bytes.all(byte => byte.is_digit()) }
+pub fn is_integer(written: Str) -> Bool {
+  digits = unsigned(written)
+  not digits.is_empty() and digits.bytes.all(byte => byte.is_digit())
+}
+
+// Spells an integer of any size with a sign, and without leading zeros. Returns none for any other
+// text.
+pub fn canonical_integer(written: Str) -> Text? {
+  if not is_integer(written) { return none }
+
+  magnitude = unsigned(written).trim_start_chars("0")
+  if magnitude.is_empty() { return "+0" }
+  "{if written.starts_with("-") { "-" } else { "+" }}{magnitude}"
+}
 
 fn sign(number: Str) -> Str {
   if number.starts_with("-") { "-" } else { "" }

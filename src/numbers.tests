@@ -17,6 +17,16 @@ test canonical {
   "10e-100000000000000000000"      => "1e-99999999999999999999"
 }
 
+test canonical_integer {
+  "12"   => some("+12")
+  "-010" => some("-10")
+  "-00"  => some("+0")
+  ""     => none
+  "+"    => none
+  "-+1"  => none
+  "1.0"  => none
+}
+
 test "a sum is exact on both sides of where an Int ends, and where it carries or borrows" {
   sign = each("", "-")
   digits = each(

@@ -1,6 +1,6 @@
 // Knows what CSS makes of a plain number, which has no unit, at each place in a value.
 
-import ./names
+import ./names { set_of }
 import ./stylesheet { is_custom_property }
 import ./tokens { Run, Tokens, is_number }
 
@@ -71,8 +71,6 @@ const math_functions = set_of(
     + " sin cos tan asin acos atan atan2"
 )
 
-fn set_of(words: Str) -> Set<Text> { Set.of(words.words().map(word => "{word}")) }
-
 // Repeats `patterns` with each side in place of their `*`, and once with none.
 fn on_each_side(patterns: Str) -> Text {
   logical = ["-block", "-inline"].flat_map(axis => [axis, "{axis}-start", "{axis}-end"])
@@ -93,9 +91,9 @@ pub fn in_value(tokens: Tokens, property: Str, value: Run) -> List<Place> {
 
     token = tokens.items[at]
     if token.closer is some(closer) {
-      function = if token.kind == :function { tokens.meaning(at).lower_ascii() } else { "" }
+      function = tokens.function_name(at) else ""
       around.push(group)
-      group = Group { grammar: group.grammar.inside(names.without_vendor(function)), end: closer }
+      group = Group { grammar: group.grammar.inside(function), end: closer }
     } else if token.kind == :mark(',') and group.grammar is :repeat_count | :gradient_angle {
       group.grammar = :lengths
     }

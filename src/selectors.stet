@@ -126,17 +126,16 @@ pub type Argument =
 
 // Returns none unless the token at `at` is a function.
 pub fn argument_of(tokens: Tokens, at: Size) -> Argument? {
-  if tokens.items[at].kind != :function { return none }
-
-  name = tokens.meaning(at).lower_ascii()
-  match names.without_vendor(name) {
+  name = try tokens.function_name(at)
+  match name {
     "is" | "where" | "not" | "matches" | "any" | "current" | "past" | "future" => :selectors
     "host" | "host-context" | "slotted" | "cue" | "cue-region" | "global" | "local" => :selectors
     "has" | "deep" | "v-deep" => :relative_selectors
-    else => {
-      if name.starts_with("nth-") { return :position }
-      if name.starts_with("view-transition-") { :transition } else { :unknown }
-    }
+    // The rest are only known without a vendor's prefix.
+    _ if tokens.meaning(at).starts_with("-") => :unknown
+    _ if name.starts_with("nth-") => :position
+    _ if name.starts_with("view-transition-") => :transition
+    else => :unknown
   }
 }
 

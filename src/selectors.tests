@@ -87,6 +87,10 @@ test "a dot in an argument that may not be a selector is invalid" {
   expect classes(each(":unheard-of(.a)", ":lang(:is(.a))", ":nth-child(.a)")) is none
 }
 
+test "a position or a view transition isn't known by a vendor's prefix" {
+  expect classes(each(":-x-nth-child(2 of .a)", "::-x-view-transition-old(.a)")) is none
+}
+
 test "a pseudo-element begins a compound, and an argument is a list of its own" {
   tokens = Tokens("> A:not(.b):before")
   lists = parse(tokens, Run { start: 0, end: tokens.items.size }, is_relative: true).lists

@@ -197,6 +197,13 @@ pub fn Tokens.meaning(self, at: Size) -> Text {
   })
 }
 
+// Returns a function's name in lower case and without any vendor's prefix, or none for another
+// token.
+pub fn Tokens.function_name(self, at: Size) -> Text? {
+  if @items[at].kind != :function { return none }
+  names.without_vendor(@meaning(at).lower_ascii())
+}
+
 // An escaped space at the end of a URL is part of it.
 fn without_padding(padded: Str) -> Str {
   url = padded.trim_start_chars(names.whitespace)

@@ -49,6 +49,16 @@ test "a URL without quotes is broken by a quote, a bracket, a control or a lone 
   expect Tokens(url).items.map(token => token.kind) == [:broken]
 }
 
+fn function_named(css: Str) -> Text? { Tokens(css).function_name(0) }
+
+test function_named {
+  "calc("            => some("calc")
+  `-MOZ-\45 lement(` => some("element")
+  "--My-F("          => some("--my-f")
+  "calc"             => none
+  "("                => none
+}
+
 fn semicolon_index(css: Str) -> Size {
   tokens = Tokens(css)
   tokens.find_mark(Run { start: 0, end: tokens.items.size }, ";")

@@ -1,25 +1,22 @@
 // Gives a declaration's value one spelling, so that values can be compared as text. It evens out
 // more than `spelling` does for selectors and conditions.
 
-import ./names
+import ./names { set_of }
 import ./numbers
 import ./places { Place }
 import ./spelling
 import ./tokens { Run, Tokens }
 
 // From CSS Values and Units Level 4, and CSS Conditional Rules Level 5.
-const length_units = Set.of(
-  """
-    px cm mm q in pt pc
-    em rem ex rex cap rcap ch rch ic ric lh rlh
-    vw vh vi vb vmin vmax
-    svw svh svi svb svmin svmax
-    lvw lvh lvi lvb lvmin lvmax
-    dvw dvh dvi dvb dvmin dvmax
-    cqw cqh cqi cqb cqmin cqmax
-    """.words()
-    .map(unit => "{unit}")
-)
+const length_units = set_of("""
+  px cm mm q in pt pc
+  em rem ex rex cap rcap ch rch ic ric lh rlh
+  vw vh vi vb vmin vmax
+  svw svh svi svb svmin svmax
+  lvw lvh lvi lvb lvmin lvmax
+  dvw dvh dvi dvb dvmin dvmax
+  cqw cqh cqi cqb cqmin cqmax
+  """)
 
 // `property` is a standard name.
 pub fn canonical(tokens: Tokens, property: Str, run: Run) -> Text {
@@ -49,11 +46,7 @@ fn is_length(unit: Str, place: Place) -> Bool {
 }
 
 // The argument of `element()` is a selector, even if it looks like a color.
-fn is_id(tokens: Tokens, at: Size) -> Bool {
-  at > 0
-    and tokens.items[at - 1].kind == :function
-    and names.without_vendor(tokens.meaning(at - 1).lower_ascii()) == "element"
-}
+fn is_id(tokens: Tokens, at: Size) -> Bool { at > 0 and tokens.function_name(at - 1) == "element" }
 
 // Spells a hex color as `#rrggbbaa`, or returns none if `digits` isn't one.
 fn long_color(digits: Str) -> Text? {
