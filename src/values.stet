@@ -3,7 +3,7 @@
 
 import ./names { set_of }
 import ./numbers
-import ./places { Place }
+import ./slots { Slot }
 import ./spelling
 import ./tokens { Run, Tokens }
 
@@ -20,33 +20,33 @@ const length_units = set_of("""
 
 // `property` is a standard name.
 pub fn canonical(tokens: Tokens, property: Str, run: Run) -> Text {
-  found = places.in_value(tokens, property, run)
+  found = slots.in_value(tokens, property, run)
   List.filled_by(found.size, index => word(tokens, run.start + index, run, found[index])).join(" ")
 }
 
-fn word(tokens: Tokens, at: Size, run: Run, place: Place) -> Text {
+fn word(tokens: Tokens, at: Size, run: Run, slot: Slot) -> Text {
   match tokens.items[at].kind {
-    :number => quantity(tokens, at, place)
-    :hash if is_id(tokens, at) => "#{names.escape(tokens.meaning(at))}"
+    :number => quantity(tokens, at, slot)
+    :hash if slot == :id => "#{names.escape(tokens.meaning(at))}"
     :hash => long_color(tokens.meaning(at)) else spelling.word(tokens, at, run.end)
     else => spelling.word(tokens, at, run.end)
   }
 }
 
-fn quantity(tokens: Tokens, at: Size, place: Place) -> Text {
+fn quantity(tokens: Tokens, at: Size, slot: Slot) -> Text {
   (amount, unit) = tokens.number_and_unit(at)
   number = numbers.canonical(amount)
-  if number == "0" and is_length(unit, place) { return "0px" }
-  if unit == "" and place == :integer and not numbers.is_integer(amount) { return "{number}.0" }
+  if number == "0" and is_length(unit, slot) { return "0px" }
+
+  // `1` and `1.0` are both `1e0` by now, but a browser takes only the first as an integer. So the
+  // second is marked, as `1e0.0`. No other number is spelled so, since a dot in a unit is escaped.
+  if unit == "" and slot == :integer and not numbers.is_integer(amount) { return "{number}.0" }
   number + spelling.unit(unit)
 }
 
-fn is_length(unit: Str, place: Place) -> Bool {
-  if unit == "" { place == :length } else { length_units.has(names.unescape(unit).lower_ascii()) }
+fn is_length(unit: Str, slot: Slot) -> Bool {
+  if unit == "" { slot == :length } else { length_units.has(names.unescape(unit).lower_ascii()) }
 }
-
-// The argument of `element()` is a selector, even if it looks like a color.
-fn is_id(tokens: Tokens, at: Size) -> Bool { at > 0 and tokens.function_name(at - 1) == "element" }
 
 // Spells a hex color as `#rrggbbaa`, or returns none if `digits` isn't one.
 fn long_color(digits: Str) -> Text? {

@@ -1,12 +1,14 @@
-// Knows what CSS makes of a plain number, which has no unit, at each place in a value.
+// Knows what CSS wants where each token of a value stands, which is that token's slot. It decides
+// what a browser makes of a plain number, which has no unit, and of a hash.
 
 import ./names { set_of }
 import ./stylesheet { is_custom_property }
 import ./tokens { Run, Tokens, is_number }
 
-pub type Place =
+pub type Slot =
   | length   // A zero here is a zero length.
   | integer  // An integer is or may be wanted, and `1.0` isn't one.
+  | id       // A hash here is a selector, even if it looks like a color.
   | other
 
 // What a property takes, or a pair of brackets in its value.
@@ -14,7 +16,7 @@ type Grammar =
   | lengths
   | functions  // It takes no length itself, but some of its functions do.
   | integers
-  | anything  // It's put into some other value, in any place.
+  | anything  // It's put into some other value, in any slot.
   | numbers   // Or whatever isn't known.
   | flex
   | initial_letter
@@ -78,22 +80,27 @@ fn on_each_side(patterns: Str) -> Text {
   sides.map(side => " " + patterns.replace("*", side)).join("")
 }
 
-// What's read up to the token at `end`.
-data Group { grammar: Grammar, end: Size }
+// What's read up to the token at `end`. If it's the inside of `element()`, then `id_at` is where
+// that begins, whatever the grammar.
+data Group { grammar: Grammar, end: Size, id_at: Size? = none }
 
-// Returns a Place for each token of `value`. `property` is a standard name.
-pub fn in_value(tokens: Tokens, property: Str, value: Run) -> List<Place> {
-  var found = List<Place>(), around = List<Group>()
+// Returns a Slot for each token of `value`. `property` is a standard name.
+pub fn in_value(tokens: Tokens, property: Str, value: Run) -> List<Slot> {
+  var found = List<Slot>(), around = List<Group>()
   var group = Group { grammar: grammar_of(property), end: value.end }
   for at in value.start..value.end {
     if at == group.end and around.pop() is some(outer) { group = outer }
-    found.push(group.grammar.place(tokens, Run { start: value.start, end: at }))
 
     token = tokens.items[at]
+    is_id = token.kind == :hash and at == group.id_at
+    before = Run { start: value.start, end: at }
+    found.push(if is_id { :id } else { group.grammar.slot(tokens, before) })
+
     if token.closer is some(closer) {
       function = tokens.function_name(at) else ""
+      id_at = if function == "element" { at + 1 } else { none }
       around.push(group)
-      group = Group { grammar: group.grammar.inside(function), end: closer }
+      group = Group { grammar: group.grammar.inside(function), end: closer, id_at }
     } else if token.kind == :mark(',') and group.grammar is :repeat_count | :gradient_angle {
       group.grammar = :lengths
     }
@@ -132,7 +139,7 @@ fn Grammar.inside(self, function: Str) -> Grammar {
 }
 
 // `before` has the value's earlier tokens.
-fn Grammar.place(self, tokens: Tokens, before: Run) -> Place {
+fn Grammar.slot(self, tokens: Tokens, before: Run) -> Slot {
   count = before.end - before.start
   match self {
     :lengths => :length
