@@ -201,7 +201,11 @@ pub fn Tokens.meaning(self, at: Size) -> Text {
 // token.
 pub fn Tokens.function_name(self, at: Size) -> Text? {
   if @items[at].kind != :function { return none }
-  names.without_vendor(@meaning(at).lower_ascii())
+
+  // Most names have no prefix, and needn't be copied.
+  name = @meaning(at).lower_ascii()
+  if not name.starts_with("-") { return name }
+  names.without_vendor(name)
 }
 
 // An escaped space at the end of a URL is part of it.
