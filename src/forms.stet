@@ -55,11 +55,14 @@ pub fn Profiler.new(
   }
 }
 
-// `run` is one of the subject's `selector_runs`.
+// Whether a selector, or anything around it, names a member. `run` is one of the subject's
+// `selector_runs`, here and below.
+pub fn Profiler.names_member(self, subject: Size, run: Run) -> Bool {
+  @members.has_any(subject, run)
+}
+
 pub fn Profiler.profile(edit self, subject: Size, run: Run) -> Profile {
   members = @members.in_and_around(subject, run)
-  if members.is_empty() { return Profile {} }
-
   parsed = @alone(subject, run)
   var profile = Profile {}, skipped = @excluded.in_and_around(subject, run)
   for member in members {

@@ -61,7 +61,7 @@ pub fn find(
 // through.
 fn worth_judging(usage: Usage, families: Families, edit profiler: Profiler) -> Profiles {
   var found = Profiles()
-  for _, alike in by_merged_selector(usage) {
+  for _, alike in by_merged_selector(usage, profiler) {
     for at, profile in take profiles_if_uneven(alike, families, edit profiler) {
       found[alike[at].run.start] = profile
     }
@@ -70,9 +70,9 @@ fn worth_judging(usage: Usage, families: Families, edit profiler: Profiler) -> P
   found
 }
 
-// Groups the selectors that have declarations by their scope and selector after the merge. In a
-// group, one subject's selectors come together, in the order of the text.
-fn by_merged_selector(usage: Usage) -> Map<(Id, Id), List<Occurrence>> {
+// Groups the selectors that have declarations and name a member, by their scope and selector after
+// the merge. In a group, one subject's selectors come together, in the order of the text.
+fn by_merged_selector(usage: Usage, profiler: Profiler) -> Map<(Id, Id), List<Occurrence>> {
   subjects = Set.of(usage.rules.filter_map(rule => {
     if rule.declarations.is_empty() { none } else { rule.subject }
   }))
@@ -81,6 +81,8 @@ fn by_merged_selector(usage: Usage) -> Map<(Id, Id), List<Occurrence>> {
   for subject in subjects {
     scope = usage.contexts[subject].after.scope
     for listed in usage.selectors[subject] {
+      if not profiler.names_member(subject, listed.run) { continue }
+
       key = (scope, listed.selector.after)
       groups.get_or_insert(key, []).push(Occurrence { subject, run: listed.run })
     }

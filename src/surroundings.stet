@@ -31,9 +31,18 @@ pub fn Surroundings.around(self, rule: Size) -> read Set<Text>? {
 
 // `run` is all or part of the rule's prelude.
 pub fn Surroundings.in_and_around(self, rule: Size, run: Run) -> Set<Text> {
-  first = @mentions.partition_point(mention => mention.at < run.start)
-  end = @mentions.partition_point(mention => mention.at < run.end)
-  var names = Set.of(@mentions[first..end].map(mention => mention.name))
+  var names = Set.of(@mentions_in(run).map(mention => mention.name))
   if @around(rule) is some(outer) { names.add_all(outer) }
   names
+}
+
+// Whether `in_and_around` would return any.
+pub fn Surroundings.has_any(self, rule: Size, run: Run) -> Bool {
+  @around(rule) is not none or not @mentions_in(run).is_empty()
+}
+
+fn Surroundings.mentions_in(self, run: Run) -> [Mention] {
+  first = @mentions.partition_point(mention => mention.at < run.start)
+  end = @mentions.partition_point(mention => mention.at < run.end)
+  @mentions[first..end]
 }
