@@ -3,7 +3,7 @@
 pub module
 
 import ./src/attributes
-import ./src/conflicts { Reporter }
+import ./src/conflicts
 import ./src/contests
 import ./src/exclusions
 import ./src/families { Families }
@@ -14,6 +14,7 @@ import ./src/names
 import ./src/outline
 import ./src/preludes
 import ./src/renames { Table }
+import ./src/reporting { Reporter }
 import ./src/rewriting
 import ./src/spreads
 import ./src/stylesheet
@@ -26,7 +27,7 @@ pub type Flaw = renames.Flaw
 pub type Location = locations.Location
 pub type Edit = rewriting.Edit
 pub type Conflict = conflicts.Conflict
-pub type Contender = conflicts.Contender
+pub type Contender = reporting.Contender
 pub type Loser = conflicts.Loser
 pub type Precedence = conflicts.Precedence
 pub type AttributeSelector = attributes.AttributeSelector
@@ -218,7 +219,7 @@ export fn merge(css: Str, rows: [Rename]) -> Merged fails BadRename {
     every part in sheet.skipped { contests.is_outside(contest.verdict, part.run) }
   }
 
-  found = contested.map(contest => reporter.describe(contest))
+  found = contested.map(contest => conflicts.describe(contest, reporter))
   families = Families(rows, source, sheet.classes)
   excluders = exclusions.find(source, sheet.rules, families)
   shut_out = excluders.map(excluder => exclusions.describe(excluder, locator))

@@ -2,22 +2,8 @@
 
 import ./cascade { Entry }
 import ./contests { Contest }
-import ./locations { Location, Locator }
-import ./rewriting { Edit }
-import ./stylesheet { Declaration, Rule }
+import ./reporting { Contender, Reporter, is_quoted, lies_outside }
 import ./tokens { Run, Tokens }
-
-// A declaration, and the selector that brings it into a conflict, as they were written.
-pub data Contender {
-  selector: Text,
-  selector_location: Location,
-  property: Text,
-  // Without any `!important`.
-  value: Text,
-  is_important: Bool,
-  // Where the declaration is.
-  location: Location,
-}
 
 // What decided between two declarations. Order decides only if they're equally important.
 pub type Precedence = importance | order
@@ -64,15 +50,6 @@ pub spec fn quotes_the_text(conflict: Conflict, tokens: Tokens) -> Bool {
     and every loser in conflict.losers { is_quoted(loser.contender, tokens) }
 }
 
-pub spec fn is_quoted(contender: Contender, tokens: Tokens) -> Bool {
-  any declaration: Declaration {
-    stylesheet.is_written(declaration, tokens)
-      and contender.location.start == tokens.items[declaration.run.start].start
-      and contender.location.end == tokens.items[declaration.run.end - 1].end
-      and contender.is_important == declaration.is_important
-  }
-}
-
 // Neither the winner nor any loser has a byte in `start..end`.
 pub spec fn is_outside(conflict: Conflict, start: Int, end: Int) -> Bool {
   opaque
@@ -81,32 +58,28 @@ pub spec fn is_outside(conflict: Conflict, start: Int, end: Int) -> Bool {
     and every loser in conflict.losers { lies_outside(loser.contender.location, start, end) }
 }
 
-pub spec fn lies_outside(location: Location, start: Int, end: Int) -> Bool {
-  location.end <= start or end <= location.start
-}
+pub fn describe(contest: Contest, reporter: Reporter) -> Conflict {
+  spec tokens = reporter.tokens
 
-pub data Reporter { tokens: read Tokens, locator: read Locator, rules: [Rule], edits: [Edit] }
-
-pub fn Reporter.describe(self, contest: Contest) -> Conflict {
-  proved require contests.is_decisive(contest.verdict, @tokens)
-  proved require identical(@locator.tokens, @tokens)
-  claim is_fairly_won(result) and quotes_the_text(result, @tokens) and has_losers_in_order(result)
+  proved require contests.is_decisive(contest.verdict, tokens)
+  proved require identical(reporter.locator.tokens, tokens)
+  claim is_fairly_won(result) and quotes_the_text(result, tokens) and has_losers_in_order(result)
   claim every part: Run {
-    if part.start < part.end <= @tokens.items.size and contests.is_outside(contest.verdict, part) {
-      is_outside(result, @tokens.items[part.start].start, @tokens.items[part.end - 1].end)
+    if part.start < part.end <= tokens.items.size and contests.is_outside(contest.verdict, part) {
+      is_outside(result, tokens.items[part.start].start, tokens.items[part.end - 1].end)
     }
   }
 
   winner = contest.verdict.winner
   losers = contest.verdict.losers.map(entry => {
-    Loser { contender: @contender(entry), lost_by: precedence(winner, entry) }
+    Loser { contender: reporter.contender(entry), lost_by: precedence(winner, entry) }
   })
 
   Conflict {
-    selector: @rewritten(winner.selector),
-    enclosing: @enclosing(winner.rule),
+    selector: reporter.rewritten(winner.selector),
+    enclosing: reporter.enclosing(winner.rule),
     property: contest.property,
-    winner: @contender(winner),
+    winner: reporter.contender(winner),
     losers,
   }
 }
@@ -117,38 +90,4 @@ fn precedence(winner: Entry, loser: Entry) -> Precedence {
   } else {
     :importance
   }
-}
-
-pub fn Reporter.contender(self, entry: Entry) -> Contender {
-  proved require stylesheet.is_written(entry.declaration, @tokens)
-  proved require identical(@locator.tokens, @tokens)
-  claim is_quoted(result, @tokens)
-
-  Contender {
-    selector: @tokens.text_of(entry.selector),
-    selector_location: @locator.locate(entry.selector),
-    property: entry.declaration.property,
-    value: @tokens.text_of(entry.declaration.value),
-    is_important: entry.declaration.is_important,
-    location: @locator.locate(entry.declaration.run),
-  }
-}
-
-// Lists the preludes around a rule's declarations, apart from the one that has their selector.
-pub fn Reporter.enclosing(self, rule: Size) -> List<Text> {
-  var preludes = List<Text>(), next: Size? = rule
-  while next is some(at) {
-    decreases (next else -1) + 1
-
-    if @rules[rule].subject != at { preludes.push(@rewritten(@rules[at].run)) }
-    next = @rules[at].parent
-    if next is some(parent) and parent >= at { panic("a rule comes after the one around it") }
-  }
-
-  preludes.reverse()
-  preludes
-}
-
-pub fn Reporter.rewritten(self, run: Run) -> Text {
-  rewriting.excerpt(@tokens.css, @edits, @locator.locate(run))
 }

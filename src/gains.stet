@@ -1,6 +1,6 @@
 // Describes spreads in the stylesheet's own text and places.
 
-import ./conflicts { Contender, Reporter }
+import ./reporting { Contender, Reporter }
 import ./spreads { Spread }
 import ./stylesheet
 import ./tokens { Run, Tokens }
@@ -20,14 +20,14 @@ pub data Gain {
 pub spec fn is_well_formed(gain: Gain, tokens: Tokens) -> Bool {
   opaque
 
-  conflicts.is_quoted(gain.winner, tokens) and spreads.are_sorted_names(gain.members)
+  reporting.is_quoted(gain.winner, tokens) and spreads.are_sorted_names(gain.members)
 }
 
 // Its winner has no byte in `start..end`.
 pub spec fn is_outside(gain: Gain, start: Int, end: Int) -> Bool {
   opaque
 
-  conflicts.lies_outside(gain.winner.location, start, end)
+  reporting.lies_outside(gain.winner.location, start, end)
 }
 
 pub spec fn are_in_order(gains: [Gain]) -> Bool {
