@@ -18,7 +18,7 @@ import ./src/reporting { Reporter }
 import ./src/rewriting
 import ./src/spreads
 import ./src/stylesheet
-import ./src/tokens { Tokens }
+import ./src/tokens { Token, Tokens }
 import ./src/usage { Usage }
 
 pub type Rename = renames.Rename
@@ -37,6 +37,13 @@ pub type Reason = preludes.Reason
 
 // A rule or a declaration that was copied untouched, so it may still have old class names.
 pub data Unparsed { location: Location, reason: Reason }
+
+// All of the token is inside one of the parts.
+spec fn is_unparsed(token: Token, parts: [Unparsed]) -> Bool {
+  any part in parts {
+    part.location.start <= token.start and token.end <= part.location.end
+  }
+}
 
 // The rewritten stylesheet, and the reports on it. Each list is in the order of the text.
 pub data Merged {
@@ -62,7 +69,7 @@ export fn merge(css: Str, rows: [Rename]) -> Merged fails BadRename {
   }
 
   // The edits are in order and don't overlap, so making them neither drops nor repeats a byte.
-  claim if succeeds { rewriting.are_apart(result.edits) }
+  claim if succeeds { rewriting.are_in_sequence(result.edits) }
 
   // Each edit replaces some spelling of a row's old name with that row's new name.
   claim if succeeds {
@@ -98,9 +105,7 @@ export fn merge(css: Str, rows: [Rename]) -> Merged fails BadRename {
     every at, token in text.items {
       if outline.is_class(text, at) and renames.is_renamed(rows, text.meaning(at)) {
         (any change in result.edits { rewriting.replaces_token(change, text, at) })
-          or any part in result.unparsed {
-            part.location.start <= token.start and token.end <= part.location.end
-          }
+          or is_unparsed(token, result.unparsed)
       }
     }
   }
@@ -120,10 +125,7 @@ export fn merge(css: Str, rows: [Rename]) -> Merged fails BadRename {
       if outline.is_attribute(text, at) and attributes.first_change(text, at, rows) is not none {
         (any report in result.attribute_selectors {
           attributes.is_report_of(report, text, at, rows)
-        })
-          or any part in result.unparsed {
-            part.location.start <= token.start and token.end <= part.location.end
-          }
+        }) or is_unparsed(token, result.unparsed)
       }
     }
   }
@@ -183,9 +185,7 @@ export fn merge(css: Str, rows: [Rename]) -> Merged fails BadRename {
           and outline.is_excluded(text, at)
           and renames.is_merged(rows, text.meaning(at)) {
         (any report in result.exclusions { exclusions.is_report_of(report, text, at) })
-          or any part in result.unparsed {
-            part.location.start <= token.start and token.end <= part.location.end
-          }
+          or is_unparsed(token, result.unparsed)
       }
     }
   }

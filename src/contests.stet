@@ -10,6 +10,13 @@ import ./values
 
 pub data Contest { property: Text, verdict: Verdict }
 
+// What's true of every verdict that's reported.
+pub spec fn is_sound(verdict: Verdict, rules: [Rule], tokens: Tokens) -> Bool {
+  is_decisive(verdict, tokens)
+    and is_among(verdict, rules)
+    and has_real_differences(verdict, tokens)
+}
+
 // It has a loser, all of its declarations are in the text, and the winner strictly outranks the
 // rest.
 pub spec fn is_decisive(verdict: Verdict, tokens: Tokens) -> Bool {
@@ -52,11 +59,7 @@ pub spec fn is_outside(verdict: Verdict, part: Run) -> Bool {
 // Returns the contests that some old selector loses, in the order of their winners.
 pub fn find(tokens: Tokens, rules: [Rule], usage: Usage) -> List<Contest> {
   proved require stylesheet.have_real_declarations(rules, tokens)
-  claim every contest in result {
-    is_decisive(contest.verdict, tokens)
-      and is_among(contest.verdict, rules)
-      and has_real_differences(contest.verdict, tokens)
-  }
+  claim every contest in result { is_sound(contest.verdict, rules, tokens) }
 
   var contests = List<Contest>()
   for _, group in merged_groups(usage) {
@@ -98,19 +101,11 @@ fn merged<T: Key + Copy + Plain>(changes: [Change<T>]) -> Set<T> {
 // out.
 fn contests_among(tokens: Tokens, rules: [Rule], group: [Use]) -> List<Contest> {
   proved require stylesheet.have_real_declarations(rules, tokens)
-  claim every contest in result {
-    is_decisive(contest.verdict, tokens)
-      and is_among(contest.verdict, rules)
-      and has_real_differences(contest.verdict, tokens)
-  }
+  claim every contest in result { is_sound(contest.verdict, rules, tokens) }
 
   var contests = Set<Contest>()
   for longhand, entries in entries_by_longhand(tokens, rules, group) {
-    invariant every contest in contests {
-      is_decisive(contest.verdict, tokens)
-        and is_among(contest.verdict, rules)
-        and has_real_differences(contest.verdict, tokens)
-    }
+    invariant every contest in contests { is_sound(contest.verdict, rules, tokens) }
 
     verdict = cascade.judge(entries)
     if verdict.losers.is_empty() { continue }

@@ -66,7 +66,8 @@ spec fn between(css: [u8], start: Int, end: Int) -> [u8] {
   if 0 <= start <= end <= css.size { css[start..end] } else { [] }
 }
 
-pub spec fn are_apart(edits: [Edit]) -> Bool {
+// Each edit ends before the next begins.
+pub spec fn are_in_sequence(edits: [Edit]) -> Bool {
   every at in 1..edits.size { edits[at - 1].location.end <= edits[at].location.start }
 }
 
@@ -74,7 +75,7 @@ pub spec fn are_apart(edits: [Edit]) -> Bool {
 pub fn apply(css: Str, edits: [Edit], start: Size = 0) -> Text {
   require start <= css.size
   claim result.bytes == spliced(css, edits, start, css.size)
-  claim are_apart(edits)
+  claim are_in_sequence(edits)
 
   var rewritten = "", copied = start
   for at, change in edits {
