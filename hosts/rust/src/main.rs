@@ -2,7 +2,7 @@
 //! leaves all of CSS to the library.
 
 use std::env;
-use std::fs::{self, File};
+use std::fs::{self, File, Permissions};
 use std::io::{self, BufWriter, Write};
 use std::path::{Path, PathBuf};
 use std::process::{self, ExitCode};
@@ -56,36 +56,48 @@ fn print(lines: &[String]) -> io::Result<()> {
     stdout.flush()
 }
 
-/// Replaces a file only once all of its new text is on the disk, since it may be the only copy.
+/// Writes the file that `path` leads to, and keeps any links on the way.
 fn save(path: &Path, text: &str) -> io::Result<()> {
-    let existing = match fs::metadata(path) {
-        Ok(metadata) => Some(metadata),
-        Err(error) if error.kind() == io::ErrorKind::NotFound => None,
-        // That includes a loop of links, so following them below comes to an end.
-        Err(error) => return Err(error),
-    };
-    let target = match &existing {
-        None if path.is_symlink() => return save(&path.with_file_name(fs::read_link(path)?), text),
-        None => path.to_path_buf(),
-        Some(metadata) if metadata.is_file() => fs::canonicalize(path)?,
+    let path = follow_broken_links(path)?;
+    match fs::metadata(&path) {
+        Ok(old) if old.is_file() => {
+            replace(&fs::canonicalize(path)?, text, Some(old.permissions()))
+        }
         // A device or a pipe, such as /dev/null, mustn't be replaced.
-        Some(_) => return fs::write(path, text),
-    };
+        Ok(_) => fs::write(path, text),
+        Err(error) if error.kind() == io::ErrorKind::NotFound => replace(&path, text, None),
+        Err(error) => Err(error),
+    }
+}
 
-    let mut draft = target.clone().into_os_string();
+/// If links lead from `path` to a missing file, returns that file's path, and otherwise `path`.
+fn follow_broken_links(path: &Path) -> io::Result<PathBuf> {
+    let mut path = path.to_path_buf();
+    // `try_exists` fails on a loop of links, so this comes to an end.
+    while path.is_symlink() && !path.try_exists()? {
+        path = path.with_file_name(fs::read_link(&path)?);
+    }
+    Ok(path)
+}
+
+/// Replaces a file only once all of its new text is on the disk, since it may be the only copy.
+fn replace(target: &Path, text: &str, permissions: Option<Permissions>) -> io::Result<()> {
+    let mut draft = target.as_os_str().to_owned();
     draft.push(format!(".{}.tmp", process::id()));
-    let mut file = File::create(&draft)?;
-    let saved = existing
-        .map_or(Ok(()), |metadata| {
-            file.set_permissions(metadata.permissions())
-        })
-        .and_then(|()| file.write_all(text.as_bytes()))
-        .and_then(|()| file.sync_all())
-        .and_then(|()| fs::rename(&draft, &target));
+    let file = File::create(&draft)?;
+    let saved = fill(file, text, permissions).and_then(|()| fs::rename(&draft, target));
     if saved.is_err() {
         let _ = fs::remove_file(&draft);
     }
     saved
+}
+
+fn fill(mut file: File, text: &str, permissions: Option<Permissions>) -> io::Result<()> {
+    if let Some(permissions) = permissions {
+        file.set_permissions(permissions)?;
+    }
+    file.write_all(text.as_bytes())?;
+    file.sync_all()
 }
 
 fn read(path: &Path) -> Result<String, String> {
