@@ -4,22 +4,18 @@
 import /src/identity
 import /src/renames { Table }
 import /src/stylesheet
-import /src/terms { Id }
 import /src/tokens { Tokens }
+import ./elements { Elements, both, first_mismatch, identities }
 import ./helpers { rows_of }
 
 // The document has each path of up to four elements. An element has `.a`, `.b`, both or neither.
 const element_count = 4 + 16 + 64 + 256
-
-// Says for each element whether it's in the set.
-type Elements = List<Bool>
 
 fn parent_of(element: Size) -> Size? {
   if element < 4 { none } else { element / 4 - 1 }
 }
 
 fn elements(has: fn(Size) -> Bool) -> Elements { List.filled_by(element_count, at => has(at)) }
-fn both(one: Elements, other: Elements) -> Elements { elements(at => one[at] and other[at]) }
 
 fn children(set: Elements) -> Elements {
   elements(at => parent_of(at) is some(parent) and set[parent])
@@ -113,31 +109,6 @@ fn Sample.flat(self) -> Text {
   var selectors = @levels[0]
   for level in @levels[1..] { selectors = level.replace("&", ":is({selectors})") }
   selectors + `{ top: 0 }`
-}
-
-// Returns the selectors of each rule that has a declaration.
-fn identities(rules: [Text], renames: Table) -> List<List<Id>> {
-  css = rules.join("\n")
-  sheet = stylesheet.parse(Tokens(css))
-  expect sheet.skipped.is_empty()
-
-  var found = List<List<Id>>()
-  for at, it in identity.identify(sheet.rules, renames) {
-    if not sheet.rules[at].declarations.is_empty() { found.push(it.selectors) }
-  }
-
-  found
-}
-
-// Returns the first two rules that are in the same group, but don't have the same outcome.
-fn first_mismatch<T: Equal>(rules: [Text], groups: [List<Id>], outcomes: [T]) -> (Text, Text)? {
-  var first_in = Map<List<Id>, Size>()
-  for at, group in groups {
-    first = first_in.get_or_insert(group, at)
-    if outcomes[first] != outcomes[at] { return (rules[first], rules[at]) }
-  }
-
-  none
 }
 
 test "identical selectors style the same things, and are equally specific" {

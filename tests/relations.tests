@@ -1,11 +1,8 @@
 // Builds selectors that relate an element to others in every direction, in `:has()` too, and works
 // out what each matches in a document. Those that the library calls identical have to match alike.
 
-import /src/identity
 import /src/renames { Table }
-import /src/stylesheet
-import /src/terms { Id }
-import /src/tokens { Tokens }
+import ./elements { Elements, both, first_mismatch, identities }
 
 // Its parent and its previous sibling come before it.
 data Element { parent: Size?, previous: Size?, has_class: Bool }
@@ -28,13 +25,6 @@ fn all_trees() -> List<Element> {
   }
 
   found
-}
-
-// Says for each element whether it's in the set.
-type Elements = List<Bool>
-
-fn both(one: Elements, other: Elements) -> Elements {
-  List.filled_by(one.size, at => one[at] and other[at])
 }
 
 table Combinator | written: Str | is_sibling: Bool | repeats: Bool {
@@ -106,19 +96,7 @@ fn samples() -> List<Sample> {
 
 test "identical selectors match the same elements, whatever they ask of their relatives" {
   all = samples()
-  css = all.map(sample => sample.written + `{}`).join("")
-  sheet = stylesheet.parse(Tokens(css))
-  expect sheet.rules.size == all.size
-
-  var first_with = Map<List<Id>, Size>()
-  for at, it in identity.identify(sheet.rules, Table.empty()) {
-    first = all[first_with.get_or_insert(it.selectors, at)]
-    mismatch = if first.matches == all[at].matches {
-      none
-    } else {
-      some((first.written, all[at].written))
-    }
-
-    expect mismatch == none
-  }
+  rules = all.map(sample => sample.written + `{ top: 0 }`)
+  matches = all.map(sample => sample.matches)
+  expect first_mismatch(rules, identities(rules, Table.empty()), matches) == none
 }
