@@ -1,4 +1,4 @@
-// `margin` takes lengths. tests/reading_model.tests tries other places.
+// `margin` takes lengths. tests/value_grammar_model.tests tries other slots.
 fn spelled(value: Str) -> Text {
   tokens = Tokens(value)
   canonical(tokens, "margin", Run { start: 0, end: tokens.items.size })
@@ -6,10 +6,10 @@ fn spelled(value: Str) -> Text {
 
 fn are_alike(first: Str, second: Str) -> Bool { spelled(first) == spelled(second) }
 
-test "equal numbers with the same unit are alike, anywhere in a value" {
+test "equal numbers with the same unit are alike, anywhere in a margin" {
   (first, second) = each((".9", "+0.90"), ("1e2px", "100.0PX"), ("50%", "5E1%"), ("-0s", "0s"))
-  place = each("$", "a $ b", "f(g(1,$))", "[$]", "1/$", "calc(1px - $)")
-  expect are_alike(place.replace("$", first), place.replace("$", second))
+  pattern = each("$", "a $ b", "f(g(1,$))", "[$]", "1/$", "calc(1px - $)")
+  expect are_alike(pattern.replace("$", first), pattern.replace("$", second))
 }
 
 test are_alike {
@@ -32,7 +32,7 @@ test are_alike {
 }
 
 // The units are put together here, so that a slip in the other list shows.
-test "a zero in any unit of length is a plain zero, but no other number loses its unit" {
+test "where a length is wanted, a zero length is a plain zero, but no other number loses its unit" {
   var units: List<Text> = ["cm", "mm", "Q", "in", "pc", "pt", "px", "PX", `p\78`, `\65m`]
   for font in ["em", "ex", "cap", "ch", "ic", "lh"] { units.append(["{font}", "r{font}"]) }
   for box in ["v", "sv", "lv", "dv", "cq"] {

@@ -63,6 +63,22 @@ test "wherever the text is cut off, its whole rules are renamed and the rest is 
   expect merged(rule, buttons).unparsed == []
 }
 
+const scraps = `.a|.a|.b|.a{|.b{|.a{top:1}|.b{top:2}|top:3|{|}|}|;|(|)|[|]|:is(|:|&|,|>| |'|\|/*|*/|url(|@media |@scope (|@layer|@x|--x:|!important|é`.split(
+  '|'
+).map(scrap => "{scrap}") + ["\n"]
+
+test "in any jumble, renaming can be undone, and leaves unparsed parts alone" (picks: [u8]) {
+  css = picks.map(pick => scraps[Int(pick) % scraps.size]).join("")
+  swap = "a>b b>a"
+  expect merged(merged(css, swap).css, swap).css == css
+
+  result = merged(css, "a>b")
+  for part in result.unparsed {
+    (start, end) = (part.location.start, part.location.end)
+    expect result.css[start..end] == css[start..end]
+  }
+}
+
 test "a bad table is refused" {
   expect merged("", ".a>b") fails BadRename { row: 0, flaw: :leading_dot }
 }

@@ -1,4 +1,4 @@
-// Puts each pair of spellings in each kind of place, and works out from CSS's grammar what a
+// Puts each pair of spellings in each kind of slot, and works out from CSS's grammar what a
 // browser reads there. They have to conflict just if it reads them differently. This shares nothing
 // with the library.
 
@@ -22,7 +22,7 @@ table Number   | written: Str | amount: Int | unit: Str | is_integer: Bool {
   point_one_px | "1.0px"      | 2           | "px"      | false
 }
 
-// What CSS wants in a place. `anything` is for a value that may end up in any of the others.
+// What CSS wants in a slot. `anything` is for a value that may end up in any of the others.
 type Wanted = length | integer | anything | other
 
 fn Number.as_read(self, wanted: Wanted) -> (Int, Text, Bool) {
@@ -31,7 +31,7 @@ fn Number.as_read(self, wanted: Wanted) -> (Int, Text, Bool) {
   (@amount, @unit, @unit == "" and wanted is :integer | :anything and @is_integer)
 }
 
-// `$` is the place. Each pair has a selector of its own, so that one merge serves for all.
+// `$` is the slot. Each pair has a selector of its own, so that one merge serves for all.
 fn check(declaration: Str, wanted: Wanted, numbers: [Number] = Number.all) {
   var css = "", expected = List<Text>()
   for first in numbers {
@@ -53,7 +53,7 @@ fn check(declaration: Str, wanted: Wanted, numbers: [Number] = Number.all) {
 }
 
 // Each has declarations, with `;` or a line break between them.
-const places: List<(Wanted, Text)> = [
+const slots: List<(Wanted, Text)> = [
   (
     :length,
     """
@@ -105,13 +105,13 @@ fn declarations(listed: Str) -> List<Text> {
   listed.replace("\n", ";").split(';').map(declaration => "{declaration.trim()}")
 }
 
-test "two numbers conflict just if a browser may read them differently in that place" {
-  (wanted, listed) = each(places)
+test "two numbers conflict just if a browser may read them differently in that slot" {
+  (wanted, listed) = each(slots)
   for declaration in declarations(listed) { check(declaration, wanted) }
 }
 
 test "nothing is known of a number in a custom property or a fallback, however deep it is" {
-  (_, listed) = each(places)
+  (_, listed) = each(slots)
   for declaration in declarations(listed) {
     (property, rest) = declaration.cut(':')
     value = rest else panic("it's a declaration")

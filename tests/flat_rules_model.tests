@@ -1,5 +1,6 @@
-// Generates a stylesheet's structure, and writes it out. The expected answers come from the
-// structure, so they need no parser and share nothing with the library.
+// Generates the structure of a stylesheet whose style rules aren't nested, and writes it out. The
+// new text and the conflicts that are expected come from the structure, so they need no parser and
+// share nothing with the library.
 
 import classmerge { Rename, merge }
 import ./helpers { row }
@@ -184,20 +185,4 @@ test "a declaration that a browser drops is located, and never wins, loses or hi
   parts = merge(css, rows_of(renames)).unparsed.filter(part => part.reason == :invalid_declaration)
   expect reported_losses(css, renames) == expected_losses(rules, renames)
   expect parts.map(part => "{css[part.location.start..part.location.end]}") == inserted
-}
-
-const scraps = `.a|.a|.b|.a{|.b{|.a{top:1}|.b{top:2}|top:3|{|}|}|;|(|)|[|]|:is(|:|&|,|>| |'|\|/*|*/|url(|@media |@scope (|@layer|@x|--x:|!important|é`.split(
-  '|'
-).map(scrap => "{scrap}") + ["\n"]
-
-test "in any jumble, renaming can be undone, and leaves unparsed parts alone" (picks: [u8]) {
-  css = picks.map(pick => scraps[Int(pick) % scraps.size]).join("")
-  swap = [row("a", "b"), row("b", "a")]
-  expect merge(merge(css, swap).css, swap).css == css
-
-  merged = merge(css, swap[..1])
-  for part in merged.unparsed {
-    (start, end) = (part.location.start, part.location.end)
-    expect merged.css[start..end] == css[start..end]
-  }
 }
