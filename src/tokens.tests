@@ -49,14 +49,17 @@ test "a URL without quotes is broken by a quote, a bracket, a control or a lone 
   expect Tokens(url).items.map(token => token.kind) == [:broken]
 }
 
-fn function_named(css: Str) -> Text? { Tokens(css).function_name(0) }
+fn function_names(css: Str) -> Text {
+  tokens = Tokens(css)
+  List.filled_by(tokens.items.size, at => tokens.function_name(at) else "_").join(" ")
+}
 
-test function_named {
-  "calc("            => some("calc")
-  `-MOZ-\45 lement(` => some("element")
-  "--My-F("          => some("--my-f")
-  "calc"             => none
-  "("                => none
+test function_names {
+  "calc(1)"          => "calc _ _"
+  `-MOZ-\45 lement(` => "element"
+  "--My-F("          => "--my-f"
+  "calc ("           => "_ _"
+  ""                 => ""
 }
 
 fn semicolon_index(css: Str) -> Size {
